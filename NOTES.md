@@ -1,0 +1,14 @@
+# Notes
+
+## Open questions
+- **Must the engine pass above the very last car?** The spec's first line says "its own last car", but its rule asks only for a loop that's "short enough for the train to occupy both levels at once". The program follows the rule: passing above any of its own cars wins. Passing above the last one is called a perfect line, and every valley has one.
+- **Does the limit hold downhill?** The spec only speaks of climbing. Trains come back down, so it holds both ways.
+
+## Rules that must always hold
+1. Track never climbs or falls faster than the valley's limit.
+2. Wherever track crosses track, there's at least the required clearance between them.
+3. I never use more pieces of a kind than the stock has, and I get back what I take up.
+4. My track is one unbroken line from the station, inside the valley, with bridges above the ground, tunnels below it and all else on it.
+5. A piece that breaks no rule is never refused, and a refused piece changes nothing.
+6. I win just when the line reaches the summit and the engine passes above its own train, which is then on both levels at once.
+7. Every valley can be won, and none by heading straight for the summit.
