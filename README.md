@@ -1,0 +1,3 @@
+# Over Its Own Tail
+
+A track-laying puzzle for the terminal. SPEC.md has the brief.

@@ -1,0 +1,41 @@
+// Squares of the map, and the four ways that track can run between them.
+
+// Column 0 is the west edge, and row 0 is the north edge. A square may lie outside the map.
+pub data Square { column: Int, row: Int }
+
+pub table Heading | columns: Int | rows: Int {
+  north           | 0            | -1
+  east            | 1            | 0
+  south           | 0            | 1
+  west            | -1           | 0
+}
+
+pub table Heading.left(self) -> Heading {
+  :north => :west
+  :west  => :south
+  :south => :east
+  :east  => :north
+}
+
+pub fn Heading.opposite(self) -> Heading { @left().left() }
+
+pub fn Heading.right(self) -> Heading { @opposite().left() }
+
+pub fn Square.toward(self, heading: Heading) -> Square {
+  Square { column: @column + heading.columns, row: @row + heading.rows }
+}
+
+// The fewest steps from one square to the other.
+pub fn Square.distance(self, other: Square) -> Int {
+  (@column - other.column).abs() + (@row - other.row).abs()
+}
+
+pub fn column_letter(column: Int) -> Char { Char(u8(Int('A') + column)) }
+
+// The name of a square inside the map, such as B4.
+pub fn Square.name(self) -> Text { "{column_letter(@column)}{@row + 1}" }
+
+expect Square { column: 1, row: 3 }.name() == "B4"
+expect Square { column: 1, row: 3 }.toward(:north) == Square { column: 1, row: 2 }
+expect Square { column: 1, row: 3 }.distance(Square { column: -1, row: 4 }) == 3
+expect Heading.all.map(heading => heading.right()) == [:east, :south, :west, :north]

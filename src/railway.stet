@@ -1,0 +1,204 @@
+// The track that has been laid in a valley. Only this module can change it, so the claims on
+// Railway hold for all the track that the game ever shows or runs a train on.
+import ./grid { Heading, Square }
+import ./valley { Kind, Valley }
+
+// No valley allows a grade above 9.
+pub type Rise = Int where -9 <= it <= 9
+
+// What the player asks for. Straights and curves take their height from the ground.
+pub type Move = straight | left | right | bridge(Rise) | tunnel(Rise)
+
+pub table Move.kind(self) -> Kind {
+  :straight       => :straight
+  :left or :right => :curve
+  :bridge(_)      => :bridge
+  :tunnel(_)      => :tunnel
+}
+
+// A piece fills one square. Its height is taken at the middle, which is where tracks cross.
+pub data Piece { kind: Kind, square: Square, enters: Heading, leaves: Heading, height: Int }
+
+pub fn Piece.ahead(self) -> Square { @square.toward(@leaves) }
+
+pub type Refusal =
+  | finished
+  | outside_valley
+  | none_left(Kind)
+  | too_steep(rise: Int)
+  | not_above_ground(height: Int, ground: Int)
+  | not_below_ground(height: Int, ground: Int)
+  | not_straight_across
+  | too_close(gap: Int)
+
+// The station's platform, which the first piece joins. It doesn't come from the stock.
+pub fn platform(valley: Valley) -> Piece {
+  Piece {
+    kind: :straight,
+    square: valley.station(),
+    enters: :east,
+    leaves: :east,
+    height: valley.station_height,
+  }
+}
+
+// The rules, for the claims below. The code has its own tests of them, which also say why not.
+
+spec fn piece_before(valley: Valley, pieces: [Piece], at: Int) -> Piece {
+  if 1 <= at <= pieces.size { pieces[at - 1] } else { platform(valley) }
+}
+
+spec fn joins(before: Piece, piece: Piece) -> Bool {
+  piece.enters == before.leaves
+    and piece.square.column == before.square.column + before.leaves.columns
+    and piece.square.row == before.square.row + before.leaves.rows
+    and piece.leaves != piece.enters.opposite()
+    and (piece.leaves != piece.enters) == (piece.kind == :curve)
+}
+
+spec fn is_gentle(valley: Valley, before: Piece, piece: Piece) -> Bool {
+  -valley.max_grade <= piece.height - before.height <= valley.max_grade
+}
+
+spec fn suits_ground(valley: Valley, piece: Piece) -> Bool {
+  valley.ground_at(piece.square) is some(ground) and match piece.kind {
+    :straight | :curve => piece.height == ground
+    :bridge => piece.height > ground
+    :tunnel => piece.height < ground
+  }
+}
+
+spec fn keeps_clear(valley: Valley, a: Piece, b: Piece) -> Bool {
+  if a.square == b.square {
+    a.kind != :curve
+      and b.kind != :curve
+      and a.enters != b.enters
+      and a.enters != b.enters.opposite()
+      and (a.height - b.height >= valley.clearance or b.height - a.height >= valley.clearance)
+  }
+}
+
+pub type Railway { pub readonly valley: Valley, pub readonly pieces: List<Piece> }
+  // The track is one unbroken line from the station, inside the valley.
+  claim every at, piece in @pieces { joins(piece_before(@valley, @pieces, at), piece) }
+  claim every piece in @pieces { suits_ground(@valley, piece) }
+
+  // It never climbs or falls faster than the limit.
+  claim every at, piece in @pieces {
+    is_gentle(@valley, piece_before(@valley, @pieces, at), piece)
+  }
+
+  // Pieces that share a square cross at right angles, with the required clearance.
+  claim every later in 0..@pieces.size {
+    every earlier in 0..later { keeps_clear(@valley, @pieces[earlier], @pieces[later]) }
+  }
+
+  // The pieces used never exceed the stock.
+  claim every kind in Kind.all {
+    @pieces.count(piece => piece.kind == kind) <= @valley.stock.of_kind(kind)
+  }
+
+pub fn Railway.new(take valley: Valley) -> Railway { Railway { valley, pieces: [] } }
+
+// The piece that the next one has to join.
+pub fn Railway.end(self) -> Piece { @pieces.last() else platform(@valley) }
+
+pub fn Railway.in_stock(self, kind: Kind) -> Int {
+  @valley.stock.of_kind(kind) - @pieces.count(piece => piece.kind == kind)
+}
+
+// A bridge over the summit, or a tunnel under it, doesn't stop there.
+pub fn Railway.reaches_summit(self) -> Bool {
+  @end().square == @valley.summit and @end().kind is :straight | :curve
+}
+
+// The piece that a move would add, whether or not the rules allow it. It's none outside the valley.
+fn Railway.piece_for(self, move: Move) -> Piece? {
+  end = @end()
+  square = end.ahead()
+  ground = try @valley.ground_at(square)
+  (leaves, height) = match move {
+    :straight => (end.leaves, Int(ground))
+    :left => (end.leaves.left(), Int(ground))
+    :right => (end.leaves.right(), Int(ground))
+    :bridge(rise) | :tunnel(rise) => (end.leaves, end.height + rise)
+  }
+
+  Piece { kind: move.kind(), square, enters: end.leaves, leaves, height }
+}
+
+fn is_straight_across(a: Piece, b: Piece) -> Bool {
+  a.kind != :curve
+    and b.kind != :curve
+    and (a.enters == b.enters.left() or a.enters == b.enters.right())
+}
+
+// Returns the piece that a move would add, or fails with the first rule that it would break.
+fn Railway.survey(self, move: Move) -> Piece {
+  if @reaches_summit() { fail Refusal.finished }
+  piece = @piece_for(move) else fail Refusal.outside_valley
+  if @in_stock(piece.kind) <= 0 { fail Refusal.none_left(piece.kind) }
+
+  rise = piece.height - @end().height
+  if rise.abs() > @valley.max_grade { fail Refusal.too_steep(rise) }
+
+  ground = @valley.ground_at(piece.square) else panic("piece_for stays inside the valley")
+  if piece.kind == :bridge and piece.height <= ground {
+    fail Refusal.not_above_ground(piece.height, ground)
+  }
+
+  if piece.kind == :tunnel and piece.height >= ground {
+    fail Refusal.not_below_ground(piece.height, ground)
+  }
+
+  for other in @pieces {
+    if other.square != piece.square { continue }
+    if not is_straight_across(other, piece) { fail Refusal.not_straight_across }
+    gap = (piece.height - other.height).abs()
+    if gap < @valley.clearance { fail Refusal.too_close(gap) }
+  }
+
+  piece
+}
+
+pub fn Railway.lay(edit self, move: Move) {
+  // A move is refused only after the summit, or if its piece would break a rule.
+  claim succeeds
+    == (not (old self).reaches_summit()
+      and (old self).piece_for(move) is some(piece)
+      and is_gentle(@valley, (old self).end(), piece)
+      and suits_ground(@valley, piece)
+      and (every other in old @pieces { keeps_clear(@valley, other, piece) })
+      and (old @pieces).count(other => other.kind == move.kind())
+        < @valley.stock.of_kind(move.kind()))
+  claim if succeeds {
+    (old self).piece_for(move) is some(piece) and @pieces == old @pieces + [piece]
+  }
+
+  claim if fails { @pieces == old @pieces }
+  claim @valley == old @valley
+
+  @pieces.push(@survey(move))
+}
+
+// Returns the last pieces to the stock.
+pub fn Railway.take_up(edit self, count: Size) {
+  require count <= @pieces.size
+  claim @pieces == (old @pieces)[..(old @pieces).size - count]
+  claim @valley == old @valley
+
+  @pieces.truncate(@pieces.size - count)
+}
+
+// Every move that the rules allow next.
+pub fn Railway.legal_moves(self) -> List<Move> {
+  var moves: List<Move> = [:straight, :left, :right]
+  for rise in reverse -@valley.max_grade..=@valley.max_grade { moves.push(:bridge(rise)) }
+  for rise in reverse -@valley.max_grade..=@valley.max_grade { moves.push(:tunnel(rise)) }
+  moves.filter(move => @allows(move))
+}
+
+fn Railway.allows(self, move: Move) -> Bool {
+  _ = @survey(move) catch _ { return false }
+  true
+}

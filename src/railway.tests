@@ -1,0 +1,73 @@
+import ./samples { built, plain, valley_of }
+import ./valley { Stock }
+
+// On the plain, this circles to the left and stops just north of B3, facing its own second piece.
+const circle: [Move] = [:straight, :straight, :left, :left, :left]
+
+test "each move lays its own piece, on the square ahead" {
+  railway = built(plain(), [:straight, :left, :bridge(2), :right, :tunnel(-1)])
+  expect railway.pieces.map(piece => "{piece.square.name()} {piece.kind.name} {piece.height}")
+    == ["A3 straight 5", "B3 curve 5", "B2 bridge 7", "B1 curve 5", "C1 tunnel 4"]
+  expect railway.pieces.map(piece => piece.leaves) == [:east, :north, :north, :east, :east]
+}
+
+test "the grade may equal the limit, but not exceed it" {
+  expect built(valley_of([[5, 7, 5, 0]]), [:straight, :straight, :straight]).end().height == 5
+  expect built(valley_of([[5, 8, 0]]), [:straight, :straight]) fails :too_steep(3)
+  expect built(valley_of([[5, 2, 0]]), [:straight, :left]) fails :too_steep(-3)
+  expect built(plain(), [:bridge(3)]) fails :too_steep(3)
+  expect built(plain(), [:bridge(2), :bridge(1), :straight]) fails :too_steep(-3)
+}
+
+test "bridges are above the ground, and tunnels are below it" {
+  expect built(plain(), [:bridge(0)]) fails :not_above_ground(5, 5)
+  expect built(plain(), [:tunnel(0)]) fails :not_below_ground(5, 5)
+  expect built(plain(), [:tunnel(1)]) fails :not_below_ground(6, 5)
+}
+
+test "a crossing needs its clearance, above or below" {
+  expect built(plain(), circle + [each(Move.bridge(2), Move.tunnel(-2))]).pieces.size == 6
+  expect built(plain(), circle + [each(Move.bridge(1), Move.tunnel(-1))]) fails :too_close(1)
+  expect built(plain(), circle + [:straight]) fails :too_close(0)
+}
+
+test "a curve neither crosses nor is crossed" {
+  expect built(plain(), [
+    :straight,
+    :tunnel(-2),
+    :left,
+    :left,
+    :left,
+    :left,
+  ]) fails :not_straight_across
+  expect built(plain(), [
+    :straight,
+    :right,
+    :left,
+    :left,
+    :left,
+    :bridge(2),
+  ]) fails :not_straight_across
+}
+
+test "track stays in the valley, and ends at the summit" {
+  expect built(valley_of([[5, 5]]), [:left, :straight]) fails :outside_valley
+  expect built(valley_of([[5, 5]]), [:straight, :left]).reaches_summit()
+  expect built(valley_of([[5, 5]]), [:straight, :left, :left]) fails :finished
+  expect not built(valley_of([[5, 5]]), [:straight, each(Move.bridge(1), Move.tunnel(-1))])
+    .reaches_summit()
+}
+
+test "the stock runs out, and what's taken up goes back to it" {
+  stock = Stock { straights: 1, curves: 2, bridges: 1, tunnels: 0 }
+  var railway = built(Valley { ..plain(), stock }, [:straight, :left, :right, :bridge(1)])
+  expect railway.lay(:straight) fails :none_left(:straight)
+  expect railway.lay(:left) fails :none_left(:curve)
+  expect railway.lay(:bridge(0)) fails :none_left(:bridge)
+  expect railway.lay(:tunnel(-2)) fails :none_left(:tunnel)
+  expect railway.legal_moves() == []
+
+  railway.take_up(2)
+  expect Kind.all.map(kind => railway.in_stock(kind)) == [0, 1, 1, 0]
+  expect railway.legal_moves() == [:left, :right, :bridge(2), :bridge(1)]
+}
