@@ -1,9 +1,11 @@
 // Over Its Own Tail, a track-laying puzzle.
 import ./atlas
+import ./plan
+import ./railway { Railway }
 
 fn main() -> u8 {
   valley = atlas.valleys[0]
   Console.print(valley.name)
-  for row in valley.ground { Console.print(row.map(height => "{height}").join(" ")) }
+  Console.print(plan.draw(Railway.new(valley)))
   0
 }

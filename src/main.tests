@@ -3,6 +3,6 @@ import server/scenarios { run_command }
 
 test "the game opens with the first valley" with scenarios {
   scenarios.run(main, autostart: false, () => {
-    expect run_command("").stdout.starts_with("Pigtail Knoll\n7 6 6 7 9\n")
+    expect run_command("").stdout.starts_with("Pigtail Knoll\n          A     B")
   })
 }

@@ -32,7 +32,7 @@ pub type Refusal =
   | too_close(gap: Int)
 
 // The station's platform, which the first piece joins. It doesn't come from the stock.
-pub fn platform(valley: Valley) -> Piece {
+fn platform(valley: Valley) -> Piece {
   Piece {
     kind: :straight,
     square: valley.station(),
@@ -100,8 +100,10 @@ pub type Railway { pub readonly valley: Valley, pub readonly pieces: List<Piece>
 
 pub fn Railway.new(take valley: Valley) -> Railway { Railway { valley, pieces: [] } }
 
+pub fn Railway.start(self) -> Piece { platform(@valley) }
+
 // The piece that the next one has to join.
-pub fn Railway.end(self) -> Piece { @pieces.last() else platform(@valley) }
+pub fn Railway.end(self) -> Piece { @pieces.last() else @start() }
 
 pub fn Railway.in_stock(self, kind: Kind) -> Int {
   @valley.stock.of_kind(kind) - @pieces.count(piece => piece.kind == kind)

@@ -1,0 +1,42 @@
+import ./railway { Move }
+import ./samples { built, plain }
+
+const pigtail: [Move] = [:straight, :tunnel(-1), :left, :left, :left, :bridge(2), :left]
+
+test "the plan shows the ground, the track, its heights and where it's heading" {
+  expect draw(built(plain(), pigtail)) == """
+              A     B     C     D     E
+
+     1        5     5     5     5     5
+                     5     5
+     2        5     ╭─────╮     5     5
+         5     5    ║7/4  │5
+     3  S─────────┄┄║┄┄───╯     5     5
+                    ║5
+     4        5     ╰──>  5     5     5
+
+     5        5     5     5     5    ▲5
+    """
+}
+
+test "a finished line stops at the summit, and the train can be shown on it" {
+  valley = Valley { ..plain(), summit: Square { column: 2, row: 3 } }
+  expect draw_with_train(built(valley, pigtail + [:straight]), 5) == """
+              A     B     C     D     E
+
+     1        5     5     5     5     5
+                     5     5
+     2        5     o─────o     5     5
+         5     5    ║7/4  │5
+     3  S─────────┄┄@┄┄───o     5     5
+                    ║5     5
+     4        5     ╰─────▲     5     5
+
+     5        5     5     5     5     5
+    """
+}
+
+test "the summit stays marked over a tunnel" {
+  valley = Valley { ..plain(), summit: Square { column: 0, row: 2 } }
+  expect draw(built(valley, [:tunnel(-1)])).contains("5   ▲ 4\n 3  S──┄┄┄┄┄┄>")
+}
