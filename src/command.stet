@@ -1,0 +1,78 @@
+// Reads a line that the player typed.
+import ./railway { Move, Rise }
+import ./valley { Positive }
+
+pub type Command =
+  | lay(List<Move>)
+  | undo(Positive)
+  | clear
+  | plan
+  | profile
+  | valley(Int)
+  | valleys
+  | next
+  | help
+  | quit
+
+pub type Typo = unknown(word: Text) | bad_rise(word: Text) | rise_on_ground(word: Text) | bad_count
+
+// A sign alone means one, and no sign means level.
+fn parse_rise(text: Str) -> Rise? {
+  match text {
+    "" => 0
+    "+" => 1
+    "-" => -1
+    else => Rise.of(try text.to_int())
+  }
+}
+
+fn parse_move(word: Str) -> Move {
+  name_size = word.bytes.find_where(byte => byte is '+' | '-' | '0'..='9') else word.size
+  suffix = word[name_size..]
+  move: Move = match word[..name_size] {
+    "s" | "straight" => :straight
+    "l" | "left" => :left
+    "r" | "right" => :right
+    "b" | "bridge" => return :bridge(parse_rise(suffix) else fail Typo.bad_rise(word))
+    "t" | "tunnel" => return :tunnel(parse_rise(suffix) else fail Typo.bad_rise(word))
+    else => fail Typo.unknown(word)
+  }
+
+  if not suffix.is_empty() { fail Typo.rise_on_ground(word) }
+  move
+}
+
+// A blank line lays no pieces.
+pub fn parse(line: Str) -> Command {
+  lowered = line.lower_ascii()
+  words = lowered.words().list()
+  match words {
+    ["undo" | "u"] => :undo(1)
+    ["undo" | "u", count] =>
+      :undo(Positive.of(count.to_int() else fail Typo.bad_count) else fail Typo.bad_count)
+    ["clear"] => :clear
+    ["plan" | "map"] => :plan
+    ["profile"] => :profile
+    ["valley", number] => :valley(number.to_int() else fail Typo.unknown(number))
+    ["valleys" | "valley"] => :valleys
+    ["next"] => :next
+    ["help" | "?"] => :help
+    ["quit" | "q" | "exit"] => :quit
+    else => :lay(words.map(word => parse_move(word)))
+  }
+}
+
+fn spell_rise(rise: Rise) -> Text {
+  if rise > 0 { "+{rise}" } else if rise < 0 { "{rise}" } else { "" }
+}
+
+// A move as the player would type it.
+pub fn spell(move: Move) -> Text {
+  match move {
+    :straight => "s"
+    :left => "l"
+    :right => "r"
+    :bridge(rise) => "b{spell_rise(rise)}"
+    :tunnel(rise) => "t{spell_rise(rise)}"
+  }
+}

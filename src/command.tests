@@ -1,0 +1,24 @@
+expect parse("s l r b t") == :lay([:straight, :left, :right, :bridge(0), :tunnel(0)])
+expect parse(" Straight\tLEFT right ") == :lay([:straight, :left, :right])
+expect parse("b+ bridge-2 t- tunnel2") == :lay([:bridge(1), :bridge(-2), :tunnel(-1), :tunnel(2)])
+expect parse("") == :lay([])
+expect parse("undo") == :undo(1) and parse("u 3") == :undo(3)
+expect parse("valley 2") == :valley(2) and parse("valley") == :valleys
+
+expect parse("s x l") fails :unknown("x")
+expect parse("é+") fails :unknown("é+")
+expect parse("l+1") fails :rise_on_ground("l+1")
+
+test "numbers that are out of range are typos" {
+  word = each("b+10", "t-10", "b++", "b+99999999999999999999")
+  expect parse(word) fails :bad_rise(_)
+  expect parse(each("undo 0", "undo -1", "undo x", "undo 99999999999999999999")) fails :bad_count
+}
+
+test "moves read back as they're spelled" (moves: List<Move>) {
+  expect parse(moves.map(move => spell(move)).join(" ")) == :lay(moves)
+}
+
+test "any line is a command or a typo" (line: Text) {
+  _ = parse(line) catch _ {}
+}
