@@ -1,8 +1,26 @@
 // These tests run the real main on a simulated machine.
 import server/scenarios { run_command }
 
-test "the game opens with the first valley" with scenarios {
-  scenarios.run(main, autostart: false, () => {
-    expect run_command("").stdout.starts_with("Pigtail Knoll\n          A     B")
+fn with_game(scene: fn()) { scenarios.run(main, autostart: false, scene) }
+
+test "the game opens with the first valley, and ends with its input" with scenarios {
+  with_game(() => {
+    outcome = run_command("", input: "s\r\ns")
+    expect outcome.exit_code == 0 and outcome.stderr == ""
+    expect outcome.stdout.contains("== Valley 1: Pigtail Knoll ==")
+    expect outcome.stdout.ends_with("heading east into C3 (ground 2). Fits: s l r\n\n")
+  })
+}
+
+test "nothing is answered after quit" with scenarios {
+  with_game(() => {
+    expect run_command("", input: "quit\nhelp\n") == run_command("")
+  })
+}
+
+test "the command line takes only --help" with scenarios {
+  with_game(() => {
+    expect run_command("--help").stdout.contains("usage")
+    expect run_command("x").exit_code == 2
   })
 }

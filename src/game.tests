@@ -1,0 +1,51 @@
+import ./samples { plain, valley_of }
+
+// The answer to the last of the lines, in a game on the plain and on a narrow ledge.
+fn after(lines: [Str]) -> Text {
+  var game = Game.new([plain(), Valley { ..valley_of([[5, 9]]), name: "Ledge" }]), answer = ""
+  for line in lines { answer = game.answer(line) else "(quit)" }
+  answer
+}
+
+test "laying track shows the stock and what fits next" {
+  expect after(["s", "l b+2"]).ends_with("""
+    In stock: 19 straights, 19 curves, 19 bridges, 20 tunnels.
+    At height 7, heading north into B1 (ground 5). Fits: s l r b+2 b+1 b b-1
+    """)
+  expect after(["l s s"]).ends_with("heading north out of the valley. Nothing fits: try undo.")
+}
+
+test "a refusal says which rule is broken" {
+  expect after(["b+3"]) == "Can't lay b+3: it would rise by 3, and the limit is 2."
+  expect after(["t-3"]) == "Can't lay t-3: it would fall by 3, and the limit is 2."
+  expect after(["b"]) == "Can't lay b: a bridge at 5 isn't above the ground, at 5."
+  expect after(["t+"]) == "Can't lay t+1: a tunnel at 6 isn't below the ground, at 5."
+  expect after(["s s l l l", "b+"])
+    == "Can't lay b+1: the crossing would clear by 1, and it needs 2."
+}
+
+test "pieces are laid up to the first that's refused" {
+  expect after(["s s b s"]).starts_with(after(["s s"]))
+  expect after(["s s b s"]).contains("\nLaid 2 of 4 pieces. Can't lay b: ")
+}
+
+test "a line with a typo lays nothing" {
+  expect after(["s s \u{1b}x"]).starts_with("I don't understand ")
+  expect not after(["s s \u{1b}x"]).contains("\u{1b}")
+  expect after(["s s x", "plan"]) == after(["plan"])
+}
+
+test "undo and clear take track up" {
+  expect after(["s s l", "undo"]) == "Took up 1 piece.\n\n{after(["s s"])}"
+  expect after(["s s l", each("undo 3", "undo 9223372036854775807", "clear")])
+    == "Took up 3 pieces.\n\n{after([""])}"
+  expect after([each("undo", "clear")]) == "There's no track to take up."
+}
+
+test "each valley keeps its track" {
+  expect after(["s", "next"]).starts_with("== Valley 2: Ledge ==")
+  expect after(["s", "next", "s", "valley 1"]) == after(["s", "plan"])
+  expect after(["next", "valleys"]) == "  1. Test Valley\n> 2. Ledge"
+  expect after(["next", "next"]) == "There's no valley 3. The last is 2."
+  expect after(["valley 0"]) == "There's no valley 0. The last is 2."
+}

@@ -1,0 +1,86 @@
+// What the game says about a valley, its track and the player's mistakes.
+import printf
+import ./command { Typo }
+import ./railway { Railway, Refusal }
+import ./valley { Kind, Valley }
+
+pub const help = """
+  Lay pieces one after another, as many to a line as you like, as in: s s l b+1
+    s          a straight, on the ground
+    l, r       a curve to the train's left or right, on the ground
+    b, b+1     a bridge, above the ground: level, or rising (b+1, b+2) or falling (b-1)
+    t, t+1     a tunnel, below the ground: the same
+  Track may cross track at a right angle, but not on a curve. End with s, l or r on the summit.
+
+  Other commands:
+    undo [N]   take up the last piece, or the last N      clear      take up all of them
+    plan       see the line from above                    profile    see it from the side
+    valleys    list the valleys                           valley N   go to one
+    next       go to the next valley                      quit       stop playing
+
+  On the plan, an empty square shows the height of its ground. The height of track is written above
+  it, to the right. S is the station, ▲ the summit, ═══ a bridge and ┄┄┄ a tunnel.
+  On the profile, x is the other track at a crossing.
+  """
+
+pub fn pieces(count: Int) -> Text { count.with_noun("piece", "pieces") }
+
+pub fn briefing(number: Int, valley: Valley) -> Text {
+  """
+    == Valley {number}: {valley.name} ==
+    {valley.story}
+
+    Climb from the station S, at height {valley.station_height}, to the summit ▲ on {valley.summit.name()}, at height {valley.summit_height()}.
+    Each piece may rise or fall by {valley.max_grade} at most. Crossings need a clearance of {valley.clearance}.
+    The train is an engine and {valley.cars.with_noun("car", "cars")}, each one piece long. To pass above its own tail,
+    it needs a loop of at most {pieces(valley.cars)}.
+    """
+}
+
+fn stock(railway: Railway) -> Text {
+  counts = Kind.all.map(kind => railway.in_stock(kind).with_noun(kind.name, "{kind.name}s"))
+  "In stock: {counts.join(", ")}."
+}
+
+// What's left to lay, and what could go next.
+pub fn status(railway: Railway) -> Text {
+  if railway.reaches_summit() { return stock(railway) }
+
+  end = railway.end()
+  ahead = if railway.valley.ground_at(end.ahead()) is some(ground) {
+    "into {end.ahead().name()} (ground {ground})"
+  } else {
+    "out of the valley"
+  }
+
+  moves = railway.legal_moves().map(move => command.spell(move))
+  choices = if moves.is_empty() { "Nothing fits: try undo." } else { "Fits: {moves.join(" ")}" }
+  "{stock(railway)}\nAt height {end.height}, heading {end.leaves.name} {ahead}. {choices}"
+}
+
+pub fn refusal(reason: Refusal, valley: Valley) -> Text {
+  match reason {
+    :finished => "the line already ends at the summit"
+    :outside_valley => "it would be outside the valley"
+    :none_left(kind) => "there are no {kind.name}s in stock"
+    :too_steep(rise) => {
+      direction = if rise > 0 { "rise" } else { "fall" }
+      "it would {direction} by {rise.abs()}, and the limit is {valley.max_grade}"
+    }
+    :not_above_ground(height, ground) => "a bridge at {height} isn't above the ground, at {ground}"
+    :not_below_ground(height, ground) => "a tunnel at {height} isn't below the ground, at {ground}"
+    :not_straight_across => "tracks can only cross at a right angle, and not on a curve"
+    :too_close(gap) => "the crossing would clear by {gap}, and it needs {valley.clearance}"
+  }
+}
+
+fn quoted(word: Str) -> Text { "\"{printf.replace_control_chars(word)}\"" }
+
+pub fn typo(mistake: Typo) -> Text {
+  match mistake {
+    :unknown(word) => "I don't understand {quoted(word)} here. Type help for the commands."
+    :bad_rise(word) => "I can't read the slope in {quoted(word)}. Use one digit, as in b+1 or t-2."
+    :rise_on_ground(word) => "{quoted(word)} can't have a slope: it follows the ground."
+    :bad_count => "Say how many pieces to take up, as in: undo 3"
+  }
+}
