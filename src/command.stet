@@ -8,6 +8,7 @@ pub type Command =
   | clear
   | plan
   | profile
+  | run
   | valley(Int)
   | valleys
   | next
@@ -53,6 +54,7 @@ pub fn parse(line: Str) -> Command {
     ["clear"] => :clear
     ["plan" | "map"] => :plan
     ["profile"] => :profile
+    ["run"] => :run
     ["valley", number] => :valley(number.to_int() else fail Typo.unknown(number))
     ["valleys" | "valley"] => :valleys
     ["next"] => :next

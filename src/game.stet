@@ -1,8 +1,10 @@
 // A sitting at the game: it takes the player's lines, and returns what to print.
 import ./command
+import ./logbook
 import ./plan
 import ./profile
 import ./railway { Move, Railway }
+import ./train
 import ./valley { Valley }
 import ./wording
 
@@ -23,17 +25,44 @@ pub fn Game.opening(self) -> Text {
   "{wording.briefing(@current + 1, @railway().valley)}\n\n{@view()}"
 }
 
+// Prints the plan and the profile, and then runs the train.
+fn Game.inspection(self) -> Text {
+  railway = @railway()
+  if railway.pieces.is_empty() { return "There's no track to run on." }
+
+  journey = train.run(railway)
+  var report = "{@view()}\n\n{profile.draw(railway)}\n\n{logbook.tell(railway, journey)}"
+  if journey.verdict is :won(_, _) { report += "\n{@farewell()}" }
+  report
+}
+
+fn is_solved(railway: Railway) -> Bool { train.run(railway).verdict is :won(_, _) }
+
+fn Game.farewell(self) -> Text {
+  if @railways.all(railway => is_solved(railway)) {
+    return "Every valley has its railway. Well done!"
+  }
+
+  if @current + 1 < @railways.size { return "Type next for the next valley." }
+  "Type valleys to see which are left."
+}
+
+// A line that has just reached the summit is inspected without being asked.
+fn Game.progress(self) -> Text {
+  if @railway().reaches_summit() { @inspection() } else { @view() }
+}
+
 // Pieces are laid up to the first one that's refused.
 fn Game.lay(edit self, moves: [Move]) -> Text {
   for laid, move in moves {
     @railways[@current].lay(move) catch reason {
       refusal = "Can't lay {command.spell(move)}: {wording.refusal(reason, @railway().valley)}."
       if laid == 0 { return refusal }
-      return "{@view()}\n\nLaid {laid} of {wording.pieces(moves.size)}. {refusal}"
+      return "{@progress()}\n\nLaid {laid} of {wording.pieces(moves.size)}. {refusal}"
     }
   }
 
-  @view()
+  @progress()
 }
 
 fn Game.take_up(edit self, wanted: Int) -> Text {
@@ -53,10 +82,18 @@ fn Game.go_to(edit self, number: Int) -> Text {
   @opening()
 }
 
+fn standing(railway: Railway) -> Str {
+  match train.run(railway).verdict {
+    :won(_, car) => if car == railway.valley.cars { " (perfect)" } else { " (solved)" }
+    :short_of_summit | :no_tail_crossing => ""
+  }
+}
+
 fn Game.valley_list(self) -> Text {
   var lines = List<Text>()
   for at, railway in @railways {
-    lines.push("{if at == @current { ">" } else { " " }} {at + 1}. {railway.valley.name}")
+    marker = if at == @current { ">" } else { " " }
+    lines.push("{marker} {at + 1}. {railway.valley.name}{standing(railway)}")
   }
 
   lines.join("\n")
@@ -71,6 +108,7 @@ pub fn Game.answer(edit self, line: Str) -> Text? {
     :clear => @take_up(@railway().pieces.size)
     :plan => @opening()
     :profile => profile.draw(@railway())
+    :run => @inspection()
     :valley(number) => @go_to(number)
     :valleys => @valley_list()
     :next => @go_to(@current + 2)

@@ -1,5 +1,7 @@
 import ./samples { plain, valley_of }
 
+const winning_line = "s s l l l b+2 s l s s s"
+
 // The answer to the last of the lines, in a game on the plain and on a narrow ledge.
 fn after(lines: [Str]) -> Text {
   var game = Game.new([plain(), Valley { ..valley_of([[5, 9]]), name: "Ledge" }]), answer = ""
@@ -48,4 +50,26 @@ test "each valley keeps its track" {
   expect after(["next", "valleys"]) == "  1. Test Valley\n> 2. Ledge"
   expect after(["next", "next"]) == "There's no valley 3. The last is 2."
   expect after(["valley 0"]) == "There's no valley 0. The last is 2."
+}
+
+test "run works on an unfinished line, and by itself at the summit" {
+  expect after(["run"]) == "There's no track to run on."
+  expect after(["s", "run"]).ends_with("\nNOT YET: the track ends before the summit.")
+  expect after([winning_line]) == after([winning_line, "run"])
+  expect after([winning_line]).ends_with("its own last car.\nType next for the next valley.")
+  expect after(["{winning_line} s"]).starts_with(after([winning_line]))
+}
+
+test "a valley is marked for as long as its line wins" {
+  expect after([winning_line, "valleys"]) == "> 1. Test Valley (perfect)\n  2. Ledge"
+  expect after([winning_line, "undo", "valleys"]) == "> 1. Test Valley\n  2. Ledge"
+}
+
+test "the game ends well only when every valley is solved" {
+  var game = Game.new([Valley { ..plain(), cars: 5 }, plain()])
+  _ = game.answer("next")
+  expect game.answer(winning_line) is some(first) and first.ends_with("to see which are left.")
+  _ = game.answer("valley 1")
+  expect game.answer(winning_line) is some(second) and second.ends_with("Well done!")
+  expect game.answer("valleys") == "> 1. Test Valley (solved)\n  2. Test Valley (perfect)"
 }

@@ -5,35 +5,39 @@ import ./railway { Railway, Refusal }
 import ./valley { Kind, Valley }
 
 pub const help = """
-  Lay pieces one after another, as many to a line as you like, as in: s s l b+1
+  Lay pieces one after another, as many to a line as you like: s s l b+1
     s          a straight, on the ground
     l, r       a curve to the train's left or right, on the ground
-    b, b+1     a bridge, above the ground: level, or rising (b+1, b+2) or falling (b-1)
-    t, t+1     a tunnel, below the ground: the same
-  Track may cross track at a right angle, but not on a curve. End with s, l or r on the summit.
+    b          a level bridge, above the ground. b+1 or b+2 rises, and b-1 falls
+    t          a level tunnel, below the ground. It takes a slope in the same way
+  Track may cross track at a right angle, but not on a curve.
+  End the line with s, l or r on the summit.
 
-  Other commands:
-    undo [N]   take up the last piece, or the last N      clear      take up all of them
-    plan       see the line from above                    profile    see it from the side
-    valleys    list the valleys                           valley N   go to one
-    next       go to the next valley                      quit       stop playing
+    undo [N]   take up the last piece, or the last N
+    clear      take up all the track
+    plan       show the valley's rules, and the line from above
+    profile    show the line from the side, where x marks the other track
+    run        show both, and run the train
+    valleys    list the valleys. Go to one with: valley N, or next
+    quit       stop playing
 
-  On the plan, an empty square shows the height of its ground. The height of track is written above
-  it, to the right. S is the station, ▲ the summit, ═══ a bridge and ┄┄┄ a tunnel.
-  On the profile, x is the other track at a crossing.
+  On the plan, an empty square shows the height of its ground. The height of
+  track is written above it, to the right. ═══ is a bridge, and ┄┄┄ a tunnel.
   """
 
 pub fn pieces(count: Int) -> Text { count.with_noun("piece", "pieces") }
 
 pub fn briefing(number: Int, valley: Valley) -> Text {
+  summit = "{valley.summit.name()}, at height {valley.summit_height()}"
+  cars = valley.cars.with_noun("car", "cars")
   """
     == Valley {number}: {valley.name} ==
     {valley.story}
 
-    Climb from the station S, at height {valley.station_height}, to the summit ▲ on {valley.summit.name()}, at height {valley.summit_height()}.
+    Climb from the station S, at height {valley.station_height}, to the summit ▲ on {summit}.
     Each piece may rise or fall by {valley.max_grade} at most. Crossings need a clearance of {valley.clearance}.
-    The train is an engine and {valley.cars.with_noun("car", "cars")}, each one piece long. To pass above its own tail,
-    it needs a loop of at most {pieces(valley.cars)}.
+    The train is an engine and {cars}, each one piece long. To pass above its
+    own tail, it needs a loop of at most {pieces(valley.cars)}.
     """
 }
 
