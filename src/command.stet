@@ -9,6 +9,7 @@ pub type Command =
   | plan
   | profile
   | run
+  | hint
   | valley(Int)
   | valleys
   | next
@@ -55,6 +56,7 @@ pub fn parse(line: Str) -> Command {
     ["plan" | "map"] => :plan
     ["profile"] => :profile
     ["run"] => :run
+    ["hint"] => :hint
     ["valley", number] => :valley(number.to_int() else fail Typo.unknown(number))
     ["valleys" | "valley"] => :valleys
     ["next"] => :next

@@ -4,6 +4,7 @@ import ./logbook
 import ./plan
 import ./profile
 import ./railway { Move, Railway }
+import ./surveyor
 import ./train
 import ./valley { Valley }
 import ./wording
@@ -109,6 +110,7 @@ pub fn Game.answer(edit self, line: Str) -> Text? {
     :plan => @opening()
     :profile => profile.draw(@railway())
     :run => @inspection()
+    :hint => wording.hint(surveyor.advise(@railway()))
     :valley(number) => @go_to(number)
     :valleys => @valley_list()
     :next => @go_to(@current + 2)

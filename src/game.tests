@@ -1,3 +1,4 @@
+import ./atlas
 import ./samples { plain, valley_of }
 
 const winning_line = "s s l l l b+2 s l s s s"
@@ -72,4 +73,13 @@ test "the game ends well only when every valley is solved" {
   _ = game.answer("valley 1")
   expect game.answer(winning_line) is some(second) and second.ends_with("Well done!")
   expect game.answer("valleys") == "> 1. Test Valley (solved)\n  2. Test Valley (perfect)"
+}
+
+test "a hint says what to type, and lays nothing" {
+  var game = Game.new(atlas.valleys)
+  opening = game.opening()
+  expect game.answer("hint") == "The surveyor would lay: s"
+  expect game.opening() == opening
+  _ = game.answer("s s s")
+  expect game.answer("hint") == "The surveyor sees no way to win from here. Try: undo 1"
 }

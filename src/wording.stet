@@ -2,6 +2,7 @@
 import printf
 import ./command { Typo }
 import ./railway { Railway, Refusal }
+import ./surveyor { Advice }
 import ./valley { Kind, Valley }
 
 pub const help = """
@@ -18,6 +19,7 @@ pub const help = """
     plan       show the valley's rules, and the line from above
     profile    show the line from the side, where x marks the other track
     run        show both, and run the train
+    hint       ask the surveyor what to do next
     valleys    list the valleys. Go to one with: valley N, or next
     quit       stop playing
 
@@ -75,6 +77,15 @@ pub fn refusal(reason: Refusal, valley: Valley) -> Text {
     :not_below_ground(height, ground) => "a tunnel at {height} isn't below the ground, at {ground}"
     :not_straight_across => "tracks can only cross at a right angle, and not on a curve"
     :too_close(gap) => "the crossing would clear by {gap}, and it needs {valley.clearance}"
+  }
+}
+
+pub fn hint(advice: Advice) -> Text {
+  match advice {
+    :already_won => "The surveyor has nothing to add: this line wins."
+    :lay(move) => "The surveyor would lay: {command.spell(move)}"
+    :take_up(count) => "The surveyor sees no way to win from here. Try: undo {count}"
+    :impossible => "The surveyor finds that this valley can't be won."
   }
 }
 
