@@ -27,7 +27,19 @@ fn can_win(railway: Railway) -> Bool {
   })
 }
 
-// The first valley has a winning line that uses all of its stock, at the full grade. So with a
+const first_line: [Move] = [
+  :straight,
+  :straight,
+  :left,
+  :left,
+  :left,
+  :bridge(1),
+  :left,
+  :straight,
+  :straight,
+]
+
+// That line wins the first valley with all of its stock, at nearly the full grade. So with a
 // little more or less stock and a few squares changed, the short cuts are tried at their edges.
 test "the advice agrees with a search of every line" (seed: u32) {
   var rng = random.new(seed), valley = copy atlas.valleys[0]
@@ -43,8 +55,13 @@ test "the advice agrees with a search of every line" (seed: u32) {
     valley.ground[row][column] = rng.below(9)
   }
 
+  // Follow that line for as long as it's allowed, or less, and then wander.
   var railway = Railway.new(valley)
-  for _ in 0..rng.below(10) {
+  for move in first_line.first_items(rng.below(12)) {
+    railway.lay(move) catch _ { break }
+  }
+
+  for _ in 0..rng.below(5) {
     if rng.choice(railway.legal_moves()) is some(move) { railway.lay(move) }
   }
 
