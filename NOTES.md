@@ -12,3 +12,15 @@
 5. A piece that breaks no rule is never refused, and a refused piece changes nothing.
 6. I win just when the line reaches the summit and the engine passes above its own train, which is then on both levels at once.
 7. Every valley can be won, and none by heading straight for the summit.
+
+## Other rules
+- A piece's height is taken at the middle of its square, where tracks cross. The first piece's grade is measured from the station.
+- An engine that passes *under* its own train doesn't win.
+- The line ends at the first straight or curve on the summit's square. A bridge over that square or a tunnel under it goes on, and the last piece may cross it.
+- Stock may be left over. A tunnel may go below height 0.
+- A line of several pieces is laid up to the first that's refused. A line with a typo lays nothing, and a blank line shows the plan.
+- Commands ignore case, and pieces can be spelled out, as in `left` or `bridge+2`. `b+` means `b+1`.
+- `undo N` with fewer than N pieces laid takes up all of them, and says how many.
+- A hint aims for a perfect line if one can still be had from the track as it is, and otherwise for any win.
+- All valleys are open from the start. Each keeps its track during a sitting, and counts as solved for as long as that track wins. Nothing is saved.
+- The game exits with 0 on `quit` or at the end of its input, won or not.

@@ -1,3 +1,72 @@
 # Over Its Own Tail
 
-A track-laying puzzle for the terminal. SPEC.md has the brief.
+A track-laying puzzle for the terminal. In each of eight cramped valleys, the summit is too high to
+reach head on. You get a height map, a train and a stock of straights, curves, bridges and tunnels.
+Lay them one after another from the station to the summit, with a loop where the engine passes
+above its own tail. The game prints a plan and a side profile, and then runs the train to check.
+
+    stet build
+    tmp/main
+
+It reads and prints whole lines, in UTF-8, so a pipe can play too. This solves the first valley:
+
+    echo 's s l l l b+1 l s s' | tmp/main
+
+Its output ends with the engine `@` on the bridge, right above the last of its cars `o`:
+
+              A     B     C     D     E
+
+     1        7     6     6     7     9
+                     4     3
+     2        4     o─────o     5     7
+         0     0    ║5/1  │2
+     3  S───────────@─────o     3     6
+                    │6     7     8
+     4        3     ╰───────────▲     7
+
+     5        6     7     7     7     6
+
+    SOLVED, with a perfect line: the engine passes above its own last car.
+    Type next for the next valley.
+
+An empty square shows the height of its ground. The height of track is written above it, to the
+right, and a crossing has both heights.
+
+## Playing
+| Type | To |
+|-|-|
+| `s`, `l`, `r` | lay a straight, or a curve to the train's left or right, on the ground |
+| `b`, `b+1`, `b-2` | lay a straight bridge, above the ground: level, rising or falling |
+| `t`, `t+1`, `t-2` | lay a straight tunnel, below the ground |
+| `undo`, `undo 3`, `clear` | take up track, which goes back to the stock |
+| `plan`, `profile` | see the line from above, or from the side |
+| `run` | see both and run the train, which also happens when you reach the summit |
+| `hint` | learn the next piece, or how many to take up |
+| `valleys`, `valley 3`, `next` | list the valleys, or go to another |
+| `help`, `quit` | see this list, or stop |
+
+Each piece fills one square, and its height may differ from the one before by the valley's limit at
+most. Track crosses track at a right angle, never on a curve, and with the valley's clearance. The
+engine and each car are one piece long, so a train with 4 cars can pass above itself on a loop of
+at most 4 pieces. If the loop is exactly that long, the engine is above the last car, and the line
+is perfect.
+
+## What's proved, and what's tested
+Proved, for any valley and any track that's laid in it:
+- Track never climbs or falls faster than the limit.
+- Pieces that share a square cross at a right angle, with at least the required clearance.
+- The pieces used never exceed the stock.
+- The track is one unbroken line from the station, inside the valley, with bridges above the
+  ground, tunnels below it and all else on it.
+- Until the line reaches the summit, a piece is refused only if it would break one of those rules.
+  A refused piece leaves the track as it was, and taking up removes just the last pieces.
+- The train's run is judged a win just when the line reaches the summit, and passes above itself
+  after a loop of no more pieces than the train has cars.
+
+Those proofs take on trust a few small helpers, which are only tested, against a plain model of the
+game: reading the height map and the stock, the compass, the station's place, which piece a move
+stands for, and whether the line has reached the summit.
+
+Also only tested: that every valley has a perfect line and can't be climbed head on, that hints
+lead to a win, the reading of commands, and all that's drawn and printed. Indexes and arithmetic
+that the compiler couldn't prove safe are checked at run time.
