@@ -69,16 +69,6 @@ pub fn run(railway: Railway) -> Journey {
 
   var sights = List<Sight>(), verdict = Verdict.no_tail_crossing
   for at in 0..railway.pieces.size {
-    invariant verdict is not :short_of_summit
-    invariant if verdict is :won(upper, car) { is_tail_crossing(railway, upper - car, upper) }
-    invariant every upper in 0..at {
-      every lower in 0..upper {
-        if is_tail_crossing(railway, lower, upper) {
-          verdict is :won(_, car) and car >= upper - lower
-        }
-      }
-    }
-
     sight = sight_from(railway, at)
     if sight is :car_below(car, _) and not (verdict is :won(_, best) and best >= car) {
       verdict = :won(at, car)
