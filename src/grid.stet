@@ -10,6 +10,21 @@ pub table Heading | columns: Int | rows: Int {
   west            | -1           | 0
 }
 
+// The compass agrees with the map, which has north at the top and east on the right.
+claim every heading: Heading {
+  heading.columns.abs() + heading.rows.abs() == 1
+    and (heading.rows < 0) == (heading == :north)
+    and (heading.rows > 0) == (heading == :south)
+    and (heading.columns > 0) == (heading == :east)
+}
+
+// A quarter turn against the clock, as seen on the map.
+pub spec fn is_left_turn(from: Heading, to: Heading) -> Bool {
+  to.columns == from.rows and to.rows == -from.columns
+}
+
+claim every heading: Heading { is_left_turn(heading, heading.left()) }
+
 pub table Heading.left(self) -> Heading {
   :north => :west
   :west  => :south
@@ -17,9 +32,17 @@ pub table Heading.left(self) -> Heading {
   :east  => :north
 }
 
-pub fn Heading.opposite(self) -> Heading { @left().left() }
+pub fn Heading.opposite(self) -> Heading {
+  claim result.columns == -@columns and result.rows == -@rows
 
-pub fn Heading.right(self) -> Heading { @opposite().left() }
+  @left().left()
+}
+
+pub fn Heading.right(self) -> Heading {
+  claim is_left_turn(result, self)
+
+  @opposite().left()
+}
 
 pub fn Square.toward(self, heading: Heading) -> Square {
   Square { column: @column + heading.columns, row: @row + heading.rows }

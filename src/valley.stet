@@ -1,5 +1,5 @@
 // One puzzle: the ground, the rules of its railway, the train and the stock of pieces.
-import ./grid { Square }
+import ./grid { Heading, Square }
 
 // The plan has room for two digits, and a letter for each column.
 pub type Ground = Int where 0 <= it <= 99
@@ -11,6 +11,11 @@ pub type Kind = straight | curve | bridge | tunnel
 pub data Stock { straights: Size, curves: Size, bridges: Size, tunnels: Size }
 
 pub fn Stock.of_kind(self, kind: Kind) -> Size {
+  claim if kind == :straight { result == @straights }
+  claim if kind == :curve { result == @curves }
+  claim if kind == :bridge { result == @bridges }
+  claim if kind == :tunnel { result == @tunnels }
+
   match kind {
     :straight => @straights
     :curve => @curves
@@ -40,14 +45,25 @@ pub fn Valley.rows(self) -> Size { @ground.size }
 
 pub fn Valley.columns(self) -> Size { @ground[0].size }
 
-pub fn Valley.station(self) -> Square { Square { column: -1, row: @station_row } }
+pub fn Valley.station(self) -> Square {
+  // One step east of the station is the first square of its row.
+  claim result.column + Heading.east.columns == 0 and result.row == @station_row
+
+  Square { column: -1, row: @station_row }
+}
 
 // Returns none outside the valley.
 pub fn Valley.ground_at(self, square: Square) -> Ground? {
+  claim (result is not none)
+    == (0 <= square.row < @ground.size and 0 <= square.column < @ground[0].size)
+  claim if result is some(height) { height == @ground[square.row][square.column] }
+
   row = try @ground.get(square.row)
   try row.get(square.column)
 }
 
 pub fn Valley.summit_height(self) -> Ground {
+  claim result == @ground[@summit.row][@summit.column]
+
   @ground_at(@summit) else panic("the summit is on the map")
 }
