@@ -1,6 +1,6 @@
 // The track that has been laid in a valley. Only this module can change it, so the claims on
 // Railway hold for all the track that the game ever shows or runs a train on.
-import ./grid { Heading, Square }
+import ./grid { Heading, Square, is_left_turn }
 import ./valley { Kind, Valley }
 
 // No valley allows a grade above 9.
@@ -33,6 +33,9 @@ pub type Refusal =
 
 // The station's platform, which the first piece joins. It doesn't come from the stock.
 fn platform(valley: Valley) -> Piece {
+  claim result.square == valley.station() and result.leaves == :east
+  claim result.height == valley.station_height
+
   Piece {
     kind: :straight,
     square: valley.station(),
@@ -78,10 +81,43 @@ spec fn keeps_clear(valley: Valley, a: Piece, b: Piece) -> Bool {
   }
 }
 
+// A piece that's on the summit's square, and neither above its ground nor below.
+pub spec fn is_on_summit(valley: Valley, piece: Piece) -> Bool {
+  piece.square == valley.summit and valley.ground_at(valley.summit) == piece.height
+}
+
+// What the player means by a move. The other rules settle the piece's square, and the height of
+// one that's on the ground.
+pub spec fn is_meant_by(move: Move, before: Piece, piece: Piece) -> Bool {
+  match move {
+    :straight => piece.kind == :straight
+    :left => piece.kind == :curve and is_left_turn(piece.enters, piece.leaves)
+    :right => piece.kind == :curve and is_left_turn(piece.leaves, piece.enters)
+    :bridge(rise) => piece.kind == :bridge and piece.height - before.height == rise
+    :tunnel(rise) => piece.kind == :tunnel and piece.height - before.height == rise
+  }
+}
+
+// The move asks for this piece, and the piece breaks no rule as the next one of the line.
+pub spec fn can_lay(railway: Railway, move: Move, piece: Piece) -> Bool {
+  valley = railway.valley
+  before = piece_before(valley, railway.pieces, railway.pieces.size)
+  is_meant_by(move, before, piece)
+    and not is_on_summit(valley, before)
+    and joins(before, piece)
+    and suits_ground(valley, piece)
+    and is_gentle(valley, before, piece)
+    and (every other in railway.pieces { keeps_clear(valley, other, piece) })
+    and railway.pieces.count(other => other.kind == piece.kind) < valley.stock.of_kind(piece.kind)
+}
+
 pub type Railway { pub readonly valley: Valley, pub readonly pieces: List<Piece> }
   // The track is one unbroken line from the station, inside the valley.
   claim every at, piece in @pieces { joins(piece_before(@valley, @pieces, at), piece) }
   claim every piece in @pieces { suits_ground(@valley, piece) }
+
+  // It goes no further once it's on the summit.
+  claim every at in 1..@pieces.size { not is_on_summit(@valley, @pieces[at - 1]) }
 
   // It never climbs or falls faster than the limit.
   claim every at, piece in @pieces {
@@ -98,19 +134,33 @@ pub type Railway { pub readonly valley: Valley, pub readonly pieces: List<Piece>
     @pieces.count(piece => piece.kind == kind) <= @valley.stock.of_kind(kind)
   }
 
-pub fn Railway.new(take valley: Valley) -> Railway { Railway { valley, pieces: [] } }
+pub fn Railway.new(take valley: Valley) -> Railway {
+  claim result.valley == valley and result.pieces.is_empty()
+
+  Railway { valley, pieces: [] }
+}
 
 pub fn Railway.start(self) -> Piece { platform(@valley) }
 
 // The piece that the next one has to join.
-pub fn Railway.end(self) -> Piece { @pieces.last() else @start() }
+pub fn Railway.end(self) -> Piece {
+  claim result == piece_before(@valley, @pieces, @pieces.size)
+
+  @pieces.last() else @start()
+}
 
 pub fn Railway.in_stock(self, kind: Kind) -> Int {
+  // Each piece is either in the line or in stock, so what's taken up comes back.
+  claim result >= 0
+  claim result + @pieces.count(piece => piece.kind == kind) == @valley.stock.of_kind(kind)
+
   @valley.stock.of_kind(kind) - @pieces.count(piece => piece.kind == kind)
 }
 
 // A bridge over the summit, or a tunnel under it, doesn't stop there.
 pub fn Railway.reaches_summit(self) -> Bool {
+  claim result == (@pieces.last() is some(last) and is_on_summit(@valley, last))
+
   @end().square == @valley.summit and @end().kind is :straight | :curve
 }
 
@@ -137,6 +187,11 @@ fn is_straight_across(a: Piece, b: Piece) -> Bool {
 
 // Returns the piece that a move would add, or fails with the first rule that it would break.
 fn Railway.survey(self, move: Move) -> Piece {
+  claim if succeeds { can_lay(self, move, result) }
+  claim if fails {
+    every piece: Piece { not can_lay(self, move, piece) }
+  }
+
   if @reaches_summit() { fail Refusal.finished }
   piece = @piece_for(move) else fail Refusal.outside_valley
   if @in_stock(piece.kind) <= 0 { fail Refusal.none_left(piece.kind) }
@@ -164,17 +219,15 @@ fn Railway.survey(self, move: Move) -> Piece {
 }
 
 pub fn Railway.lay(edit self, move: Move) {
-  // A move is refused only after the summit, or if its piece would break a rule.
-  claim succeeds
-    == (not (old self).reaches_summit()
-      and (old self).piece_for(move) is some(piece)
-      and is_gentle(@valley, (old self).end(), piece)
-      and suits_ground(@valley, piece)
-      and (every other in old @pieces { keeps_clear(@valley, other, piece) })
-      and (old @pieces).count(other => other.kind == move.kind())
-        < @valley.stock.of_kind(move.kind()))
+  // A move adds the piece that it asks for, and is refused only if that would break a rule.
   claim if succeeds {
-    (old self).piece_for(move) is some(piece) and @pieces == old @pieces + [piece]
+    @pieces.last() is some(piece)
+      and can_lay(old self, move, piece)
+      and @pieces == old @pieces + [piece]
+  }
+
+  claim if fails {
+    every piece: Piece { not can_lay(old self, move, piece) }
   }
 
   claim if fails { @pieces == old @pieces }

@@ -39,7 +39,7 @@ pub data Valley {
   clearance: Positive,
   cars: Positive,  // These follow the engine. Each is one piece long, and so is the engine.
   stock: Stock,
-}
+} where 0 <= summit.row < ground.size and 0 <= summit.column < ground[0].size
 
 pub fn Valley.rows(self) -> Size { @ground.size }
 
