@@ -18,6 +18,11 @@ test "laying track shows the stock and what fits next" {
   expect after(["l s s"]).ends_with("heading north out of the valley. Nothing fits: try undo.")
 }
 
+test "the steepest falling bridge is among the moves that fit" {
+  var game = Game.new(atlas.valleys)
+  expect game.answer("s s l l s l") is some(view) and view.ends_with("Fits: b+1 b b-1")
+}
+
 test "a refusal says which rule is broken" {
   expect after(["b+3"]) == "Can't lay b+3: it would rise by 3, and the limit is 2."
   expect after(["t-3"]) == "Can't lay t-3: it would fall by 3, and the limit is 2."

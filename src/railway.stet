@@ -1,7 +1,7 @@
 // The track that has been laid in a valley. Only this module can change it, so the claims on
 // Railway hold for all the track that the game ever shows or runs a train on.
 import ./grid { Heading, Square, is_left_turn }
-import ./valley { Kind, Valley }
+import ./valley { Grade, Kind, Valley }
 
 // No valley allows a grade above 9.
 pub type Rise = Int where -9 <= it <= 9
@@ -111,6 +111,10 @@ pub spec fn can_lay(railway: Railway, move: Move, piece: Piece) -> Bool {
     and railway.pieces.count(other => other.kind == piece.kind) < valley.stock.of_kind(piece.kind)
 }
 
+pub spec fn is_legal(railway: Railway, move: Move) -> Bool {
+  any piece: Piece { can_lay(railway, move, piece) }
+}
+
 pub type Railway { pub readonly valley: Valley, pub readonly pieces: List<Piece> }
   // The track is one unbroken line from the station, inside the valley.
   claim every at, piece in @pieces { joins(piece_before(@valley, @pieces, at), piece) }
@@ -188,9 +192,7 @@ fn is_straight_across(a: Piece, b: Piece) -> Bool {
 // Returns the piece that a move would add, or fails with the first rule that it would break.
 fn Railway.survey(self, move: Move) -> Piece {
   claim if succeeds { can_lay(self, move, result) }
-  claim if fails {
-    every piece: Piece { not can_lay(self, move, piece) }
-  }
+  claim if fails { not is_legal(self, move) }
 
   if @reaches_summit() { fail Refusal.finished }
   piece = @piece_for(move) else fail Refusal.outside_valley
@@ -226,10 +228,7 @@ pub fn Railway.lay(edit self, move: Move) {
       and @pieces == old @pieces + [piece]
   }
 
-  claim if fails {
-    every piece: Piece { not can_lay(old self, move, piece) }
-  }
-
+  claim if fails { not is_legal(old self, move) }
   claim if fails { @pieces == old @pieces }
   claim @valley == old @valley
 
@@ -245,15 +244,57 @@ pub fn Railway.take_up(edit self, count: Size) {
   @pieces.truncate(@pieces.size - count)
 }
 
+spec fn is_within(move: Move, max_grade: Int) -> Bool {
+  if move is :bridge(rise) | :tunnel(rise) { -max_grade <= rise <= max_grade }
+}
+
+// The moves that are worth trying, in the order that the player sees them.
+fn moves_within(max_grade: Grade) -> List<Move> {
+  claim every move: Move {
+    if is_within(move, max_grade) { result.has(move) }
+  }
+
+  var moves: List<Move> = [:straight, :left, :right]
+  for rise in reverse -max_grade..=max_grade {
+    invariant every move: Move {
+      if is_within(move, max_grade) and move is not :tunnel(_) {
+        moves.has(move) or (move is :bridge(later) and later <= rise)
+      }
+    }
+
+    moves.push(:bridge(rise))
+  }
+
+  for rise in reverse -max_grade..=max_grade {
+    invariant every move: Move {
+      if is_within(move, max_grade) {
+        moves.has(move) or (move is :tunnel(later) and later <= rise)
+      }
+    }
+
+    moves.push(:tunnel(rise))
+  }
+
+  moves
+}
+
 // Every move that the rules allow next.
 pub fn Railway.legal_moves(self) -> List<Move> {
-  var moves: List<Move> = [:straight, :left, :right]
-  for rise in reverse -@valley.max_grade..=@valley.max_grade { moves.push(:bridge(rise)) }
-  for rise in reverse -@valley.max_grade..=@valley.max_grade { moves.push(:tunnel(rise)) }
-  moves.filter(move => @allows(move))
+  claim every move in result { is_legal(self, move) }
+  claim every move: Move {
+    if is_legal(self, move) { result.has(move) }
+  }
+
+  prove every move: Move {
+    if is_legal(self, move) { is_within(move, @valley.max_grade) }
+  }
+
+  moves_within(@valley.max_grade).filter(move => @allows(move))
 }
 
 fn Railway.allows(self, move: Move) -> Bool {
+  claim result == is_legal(self, move)
+
   _ = @survey(move) catch _ { return false }
   true
 }
