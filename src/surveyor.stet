@@ -1,8 +1,11 @@
 // Searches for ways to finish a line, for hints. It lays and takes up real track, and runs the real
-// train, so it has no copy of the rules.
-import ./railway { Move, Railway }
-import ./train
-import ./valley { Kind }
+// train, so its code has no copy of the rules.
+part proofs/surveyor
+
+import ./grid { Square, is_left_turn }
+import ./railway { Move, Piece, Railway, Rise, can_lay }
+import ./train { is_tail_crossing }
+import ./valley { Kind, Valley }
 
 pub type Advice =
   | already_won
@@ -10,34 +13,114 @@ pub type Advice =
   | take_up(count: Size)  // The fewest pieces to take up before the line can be finished.
   | impossible
 
+// The line begins with the pieces that were laid, in the same valley.
+spec fn continues(line: Railway, valley: Valley, laid: [Piece]) -> Bool {
+  line.valley == valley and laid.is_prefix_of(line.pieces)
+}
+
+spec fn goes_beyond(line: Railway, railway: Railway) -> Bool {
+  continues(line, railway.valley, railway.pieces) and line.pieces.size > railway.pieces.size
+}
+
+// The line reaches the summit, and the engine passes above car `least_car` or a later one.
+spec fn wins(line: Railway, least_car: Int) -> Bool {
+  line.reaches_summit() and any upper in 0..line.pieces.size {
+    any lower in 0..upper {
+      is_tail_crossing(line, lower, upper) and upper - lower >= least_car
+    }
+  }
+}
+
+// This ranges over all the lines that Railway's claims allow, whether or not a search finds them.
+spec fn can_win(valley: Valley, laid: [Piece], least_car: Int) -> Bool {
+  any line: Railway { continues(line, valley, laid) and wins(line, least_car) }
+}
+
+spec fn leads_to_win(railway: Railway, move: Move, least_car: Int) -> Bool {
+  any piece: Piece {
+    can_lay(railway, move, piece) and can_win(railway.valley, railway.pieces + [piece], least_car)
+  }
+}
+
 // True if the rest of the stock couldn't cover the distance or the climb, even on perfect ground.
 fn is_out_of_reach(railway: Railway) -> Bool {
+  claim if result {
+    every line: Railway {
+      if goes_beyond(line, railway) { not line.reaches_summit() }
+    }
+  }
+
   valley = railway.valley
   end = railway.end()
   pieces_left = Kind.all.sum(kind => railway.in_stock(kind))
-  end.ahead().distance(valley.summit) >= pieces_left
+  proof stock_adds_up(railway)
+  too_far = end.ahead().distance(valley.summit) >= pieces_left
     or valley.summit_height() - end.height > pieces_left * valley.max_grade
+  prove every line: Railway {
+    if goes_beyond(line, railway) and line.reaches_summit() { not too_far }
+  } by {
+    stock_covers_the_way(railway, line)
+    next_piece_is_legal(railway, line)
+  }
+
+  too_far
 }
 
 // Returns the moves of a winning finish that passes above car `least_car` or a later one.
 fn finish(edit railway: Railway, least_car: Int) -> List<Move>? {
+  claim railway == old railway
+  claim (result is not none) == can_win(railway.valley, railway.pieces, least_car)
+  claim if result is some(moves) {
+    if moves.first() is some(move) {
+      leads_to_win(railway, move, least_car)
+    } else {
+      wins(railway, least_car)
+    }
+  }
+
   if railway.reaches_summit() {
     return if train.run(railway).verdict is :won(_, car) and car >= least_car { [] } else { none }
   }
 
   if is_out_of_reach(railway) { return none }
-  for move in railway.legal_moves() {
+  moves_that_fit = railway.legal_moves()
+  for at, move in moves_that_fit {
+    invariant railway == old railway
+    invariant every tried in moves_that_fit[..at] {
+      not leads_to_win(old railway, tried, least_car)
+    }
+
     railway.lay(move) catch _ { panic("a legal move can be laid") }
+    proof one_piece_for_a_move(old railway, move, railway.end())
     rest = finish(edit railway, least_car)
     railway.take_up(1)
     if rest is some(moves) { return [move] + moves }
   }
 
+  proof win_has_a_next_move(railway, least_car)
   none
 }
 
 // Advises a perfect line if one can still be had from here, and otherwise any that wins.
 pub fn advise(railway: Railway) -> Advice {
+  claim (result is :already_won) == wins(railway, 1)
+  claim (result is :impossible) == not can_win(railway.valley, [], 1)
+
+  // The piece that it names is legal, and keeps a win in reach, and a perfect line if one is.
+  claim if result is :lay(move) { leads_to_win(railway, move, 1) }
+  claim if result is :lay(move) and can_win(railway.valley, railway.pieces, railway.valley.cars) {
+    leads_to_win(railway, move, railway.valley.cars)
+  }
+
+  // Taking up that many pieces is enough for a win, and no fewer would do.
+  claim if result is :take_up(count) {
+    1 <= count <= railway.pieces.size
+      and can_win(railway.valley, railway.pieces[..railway.pieces.size - count], 1)
+      and every fewer in 0..count {
+        not can_win(railway.valley, railway.pieces[..railway.pieces.size - fewer], 1)
+      }
+  }
+
   var trial = copy railway
   best = finish(edit trial, railway.valley.cars) else finish(edit trial, 1)
   if best is some(moves) {
@@ -45,6 +128,12 @@ pub fn advise(railway: Railway) -> Advice {
   }
 
   for count in 1..=railway.pieces.size {
+    invariant trial.valley == railway.valley
+    invariant trial.pieces == railway.pieces[..railway.pieces.size - (count - 1)]
+    invariant every fewer in 0..count {
+      not can_win(railway.valley, railway.pieces[..railway.pieces.size - fewer], 1)
+    }
+
     trial.take_up(1)
     if finish(edit trial, 1) is not none { return :take_up(count) }
   }
