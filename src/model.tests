@@ -1,19 +1,23 @@
-// Plays at random in every valley, against a plain model that's written from the spec's words. It
-// covers what the claims take on trust: which piece a move lays, the height map and the summit.
-import random
-import ./atlas
-import ./command
-import ./game { Game }
-import ./railway { Railway }
-import ./surveyor
+// A plain model of the game, written from the words of the spec, for the other tests to compare
+// with. It reads a valley's fields, and calls none of the game's code.
 import ./valley { Valley }
 
-data Laid { letter: Text, x: Int, y: Int, dx: Int, dy: Int, height: Int }
+// A piece, by the letter that lays it. It leaves its square in the direction (dx, dy).
+pub data Laid { letter: Text, x: Int, y: Int, dx: Int, dy: Int, height: Int }
 
-// Returns the piece that's laid by a letter and a rise, or none if a rule forbids it.
-fn next_piece(valley: Valley, line: [Laid], letter: Str, rise: Int) -> Laid? {
-  if is_at_summit(valley, line) { return none }
-  station = Laid {
+// A move, and how the game writes it.
+pub data Choice { letter: Text, rise: Int = 0 }
+
+pub fn Choice.word(self) -> Text {
+  if @rise == 0 { @letter } else if @rise > 0 { "{@letter}+{@rise}" } else { "{@letter}{@rise}" }
+}
+
+pub fn choice_of(word: Str) -> Choice {
+  Choice { letter: word[..1], rise: word[1..].to_int() else 0 }
+}
+
+pub fn end_of(valley: Valley, line: [Laid]) -> Laid {
+  line.last() else Laid {
     letter: "s",
     x: -1,
     y: valley.station_row,
@@ -21,28 +25,48 @@ fn next_piece(valley: Valley, line: [Laid], letter: Str, rise: Int) -> Laid? {
     dy: 0,
     height: valley.station_height,
   }
+}
 
-  last = line.last() else station
+pub fn is_inside(valley: Valley, x: Int, y: Int) -> Bool {
+  0 <= y < valley.ground.size and 0 <= x < valley.ground[0].size
+}
+
+pub table kind_of(letter: Str) -> Str {
+  "s"  => "straight"
+  "b"  => "bridge"
+  "t"  => "tunnel"
+  else => "curve"
+}
+
+pub fn left_in_stock(valley: Valley, line: [Laid], kind: Str) -> Int {
+  stock = match kind {
+    "straight" => valley.stock.straights
+    "bridge" => valley.stock.bridges
+    "tunnel" => valley.stock.tunnels
+    else => valley.stock.curves
+  }
+
+  stock - line.count(laid => kind_of(laid.letter) == kind)
+}
+
+// Returns the piece that a choice lays, or none if a rule forbids it.
+pub fn next_piece(valley: Valley, line: [Laid], choice: Choice) -> Laid? {
+  if is_at_summit(valley, line) { return none }
+  last = end_of(valley, line)
   (x, y) = (last.x + last.dx, last.y + last.dy)
-  if not (0 <= y < valley.ground.size and 0 <= x < valley.ground[0].size) { return none }
+  if not is_inside(valley, x, y) { return none }
 
+  letter = choice.letter
   ground = valley.ground[y][x]
-  height = if letter is "b" | "t" { last.height + rise } else { Int(ground) }
+  height = if letter is "b" | "t" { last.height + choice.rise } else { Int(ground) }
   if letter == "b" and height <= ground { return none }
   if letter == "t" and height >= ground { return none }
   if (height - last.height).abs() > valley.max_grade { return none }
+  if left_in_stock(valley, line, kind_of(letter)) == 0 { return none }
 
-  (alike, stock) = match letter {
-    "s" => ("s", valley.stock.straights)
-    "b" => ("b", valley.stock.bridges)
-    "t" => ("t", valley.stock.tunnels)
-    else => ("lr", valley.stock.curves)
-  }
-
-  if line.count(laid => alike.contains(laid.letter)) == stock { return none }
   for laid in line {
     if (laid.x, laid.y) != (x, y) { continue }
-    if "lr".contains(letter) or "lr".contains(laid.letter) { return none }
+    if letter is "l" | "r" or laid.letter is "l" | "r" { return none }
     if laid.dx * last.dx + laid.dy * last.dy != 0 { return none }
     if (laid.height - height).abs() < valley.clearance { return none }
   }
@@ -56,65 +80,59 @@ fn next_piece(valley: Valley, line: [Laid], letter: Str, rise: Int) -> Laid? {
   Laid { letter, x, y, dx, dy, height }
 }
 
-fn is_at_summit(valley: Valley, line: [Laid]) -> Bool {
+fn all_choices() -> List<Choice> {
+  var all = ["s", "l", "r"].map(letter => Choice { letter })
+  for letter in ["b", "t"] {
+    for rise in reverse -9..=9 { all.push(Choice { letter, rise }) }
+  }
+
+  all
+}
+
+// All that a player can type for a piece, whatever the valley's limit.
+pub const choices: List<Choice> = all_choices()
+
+pub fn fitting(valley: Valley, line: [Laid]) -> List<Choice> {
+  choices.filter(choice => next_piece(valley, line, choice) is not none)
+}
+
+pub fn is_at_summit(valley: Valley, line: [Laid]) -> Bool {
   last = line.last() else return false
   (last.x, last.y) == (valley.summit.column, valley.summit.row)
     and last.height == valley.ground[last.y][last.x]
 }
 
-// Moves a whole train along the line, and looks under its engine.
-fn passes_above_itself(valley: Valley, line: [Laid]) -> Bool {
-  var cars = List<Laid>()
+// Moves a whole train along a finished line, and looks under its engine. Returns the furthest car
+// that's seen there, counting from 1, or 0 if the line doesn't win.
+pub fn winning_car(valley: Valley, line: [Laid]) -> Int {
+  if not is_at_summit(valley, line) { return 0 }
+  var cars = List<Laid>(), furthest = 0
   for engine in line {
-    if cars.any(car => (car.x, car.y) == (engine.x, engine.y) and car.height < engine.height) {
-      return true
+    for at, car in cars {
+      if (car.x, car.y) == (engine.x, engine.y) and car.height < engine.height {
+        furthest = max(furthest, at + 1)
+      }
     }
 
     cars.insert(0, engine)
     cars.truncate(valley.cars)
   }
 
-  false
+  furthest
 }
 
-// The surveyor's line, so that play often gets as far as a crossing and the summit.
-fn good_line(valley: Valley) -> List<Text> {
-  var railway = Railway.new(valley), words = List<Text>()
-  while surveyor.advise(railway) is :lay(move) {
-    railway.lay(move) catch _ { panic("the surveyor's moves are legal") }
-    words.push(command.spell(move))
-  }
-
-  words
+// Tries every line, with no short cuts, for a win above car `least_car` or a later one.
+pub fn can_win(valley: Valley, line: [Laid], least_car: Int = 1) -> Bool {
+  winning_car(valley, line) >= least_car or choices.any(choice => {
+    next_piece(valley, line, choice) is some(laid) and can_win(valley, line + [laid], least_car)
+  })
 }
 
-test "the game agrees with the model on every refusal, position and verdict" {
-  at = each(0..atlas.valleys.size)
-  words = good_line(atlas.valleys[at])
-  var rng = random.new(at), valley = copy atlas.valleys[at]
-  valley.cars += each(-1, 0, 1)
-
-  for _ in 0..12 {
-    var game = Game.new([valley]), line = List<Laid>()
-    for step in 0..80 {
-      is_guided = step < words.size and rng.below(20) > 0
-      letter = if is_guided { words[step][..1] } else { ["s", "l", "r", "b", "t"][rng.below(5)] }
-      rise = if is_guided { words[step][1..].to_int() else 0 } else { rng.below(7) - 3 }
-      typed = if letter is "b" | "t" { "{letter}{rise}" } else { Text(letter) }
-      answer = game.answer(typed) else panic("only quit ends the game")
-
-      piece = next_piece(valley, line, letter, rise)
-      expect answer.starts_with("Can't lay") == (piece is none)
-      if piece is some(laid) {
-        line.push(laid)
-        expect answer.contains("At height {laid.height},") != is_at_summit(valley, line)
-        expect answer.contains("SOLVED")
-          == (is_at_summit(valley, line) and passes_above_itself(valley, line))
-      } else if rng.below(4) == 0 {
-        _ = game.answer("run")  // Whatever the line is like, it can be drawn and run.
-        _ = game.answer("undo")
-        _ = line.pop()
-      }
-    }
+pub fn line_of(valley: Valley, words: Str) -> List<Laid> {
+  var line = List<Laid>()
+  for word in words.words() {
+    line.push(next_piece(valley, line, choice_of(word)) else panic("the model refuses {word}"))
   }
+
+  line
 }

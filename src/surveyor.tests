@@ -1,5 +1,7 @@
 import random
 import ./atlas
+import ./command
+import ./model
 import ./samples { built, valley_of }
 import ./valley { Stock }
 
@@ -18,13 +20,32 @@ test "a wrong turn is taken up, and no more" {
   expect advise(Railway.new(valley_of([[0, 0]]))) == :impossible
 }
 
-// Tries every line, with no short cuts.
-fn can_win(railway: Railway) -> Bool {
-  train.run(railway).verdict is :won(_, _) or railway.legal_moves().any(move => {
-    var longer = copy railway
-    longer.lay(move) catch _ { panic("a legal move can be laid") }
-    can_win(longer)
-  })
+// A first curve to the left leaves only ordinary wins in Shepherd's Wall.
+test "track is taken up until any win can be had, even if it isn't perfect" {
+  valley = atlas.valleys[3]
+  expect model.can_win(valley, model.line_of(valley, "l"))
+  expect not model.can_win(valley, model.line_of(valley, "l"), least_car: valley.cars)
+  expect not model.can_win(valley, model.line_of(valley, "l l"))
+  expect advise(built(valley, [:left, :left])) == :take_up(1)
+}
+
+// The model searches with its own rules and its own list of moves.
+fn expect_sound_advice(valley: Valley, moves: [Move]) {
+  line = model.line_of(valley, moves.map(move => command.spell(move)).join(" "))
+  match advise(built(valley, moves)) {
+    :already_won => expect model.winning_car(valley, line) > 0
+    :lay(move) => {
+      choice = model.choice_of(command.spell(move))
+      next = model.next_piece(valley, line, choice) else panic("the surveyor's move is legal")
+      aim = if model.can_win(valley, line, valley.cars) { Int(valley.cars) } else { 1 }
+      expect model.can_win(valley, line + [next], aim)
+    }
+    :take_up(count) => {
+      expect not model.can_win(valley, line[..line.size - count + 1])
+      expect model.can_win(valley, line[..line.size - count])
+    }
+    :impossible => expect not model.can_win(valley, [])
+  }
 }
 
 const first_line: [Move] = [
@@ -55,28 +76,21 @@ test "the advice agrees with a search of every line" (seed: u32) {
     valley.ground[row][column] = rng.below(9)
   }
 
+  // With a fifth car, that line still wins, but isn't perfect.
+  valley.cars += rng.below(2)
+
   // Follow that line for as long as it's allowed, or less, and then wander.
-  var railway = Railway.new(valley)
+  var railway = Railway.new(valley), moves = List<Move>()
   for move in first_line.first_items(rng.below(12)) {
     railway.lay(move) catch _ { break }
+    moves.push(move)
   }
 
   for _ in 0..rng.below(5) {
-    if rng.choice(railway.legal_moves()) is some(move) { railway.lay(move) }
+    move = rng.choice(railway.legal_moves()) else break
+    railway.lay(move)
+    moves.push(move)
   }
 
-  match advise(railway) {
-    :already_won => expect train.run(railway).verdict is :won(_, _)
-    :lay(move) => {
-      railway.lay(move)
-      expect can_win(railway)
-    }
-    :take_up(count) => {
-      railway.take_up(count - 1)
-      expect not can_win(railway)
-      railway.take_up(1)
-      expect can_win(railway)
-    }
-    :impossible => expect not can_win(Railway.new(valley))
-  }
+  expect_sound_advice(valley, moves)
 }
