@@ -1,5 +1,5 @@
 import ./atlas
-import ./samples { plain, valley_of }
+import ./samples { built, plain, valley_of }
 
 const winning_line = "s s l l l b+2 s l s s s"
 
@@ -30,6 +30,14 @@ test "a refusal says which rule is broken" {
   expect after(["t+"]) == "Can't lay t+1: a tunnel at 6 isn't below the ground, at 5."
   expect after(["s s l l l", "b+"])
     == "Can't lay b+1: the crossing would clear by 1, and it needs 2."
+}
+
+test "a refusal's numbers are each the right one" {
+  var game = Game.new([Valley { ..plain(), max_grade: 3, clearance: 7, cars: 9 }])
+  expect game.answer("b+4") == "Can't lay b+4: it would rise by 4, and the limit is 3."
+  expect game.answer("b-1") == "Can't lay b-1: a bridge at 4 isn't above the ground, at 5."
+  _ = game.answer("s s l l l")
+  expect game.answer("t-2") == "Can't lay t-2: the crossing would clear by 2, and it needs 7."
 }
 
 test "pieces are laid up to the first that's refused" {
@@ -87,4 +95,38 @@ test "a hint says what to type, and lays nothing" {
   expect game.opening() == opening
   _ = game.answer("s s s")
   expect game.answer("hint") == "The surveyor sees no way to win from here. Try: undo 1"
+}
+
+test "a hint gives the number to take up, and says when there's nothing to do" {
+  var game = Game.new(atlas.valleys)
+  _ = game.answer("s s l l s l")
+  expect game.answer("hint") == "The surveyor sees no way to win from here. Try: undo 2"
+  expect after([winning_line, "hint"]) == "The surveyor has nothing to add: this line wins."
+  expect after(["next", "hint"]) == "The surveyor finds that this valley can't be won."
+}
+
+test "each typo is explained" {
+  expect after(["b+10"]) == `I can't read the slope in "b+10". Use one digit, as in b+1 or t-2.`
+  expect after(["l+1"]) == `"l+1" can't have a slope: it follows the ground.`
+  expect after(["undo 0"]) == "Say how many pieces to take up, as in: undo 3"
+  expect after(["valley x"]) == `I don't understand "x" here. Type help for the commands.`
+}
+
+test "plan, profile and run show the valley that's being played" {
+  ledge = built(Valley { ..valley_of([[5, 9]]), name: "Ledge" }, [:straight])
+  view = "{plan.draw(ledge)}\n\n{wording.status(ledge)}"
+  expect after(["next", "s", "plan"]) == "{wording.briefing(2, ledge.valley)}\n\n{view}"
+  expect after(["next", "s", "profile"]) == profile.draw(ledge)
+  expect after(["next", "s", "run"]).starts_with("{view}\n\n{profile.draw(ledge)}\n\n")
+}
+
+test "looking, a refusal and a typo leave the track alone" {
+  idle = each("plan", "profile", "run", "hint", "valleys", "help", "", "b+3", "x", "valley 3")
+  expect after(["s s l", idle, "run"]) == after(["s s l", "run"])
+}
+
+test "help names every command" {
+  word = each("undo", "clear", "plan", "profile", "run", "hint", "valleys", "quit")
+  expect after(["help"]).contains("\n  {word} ")
+  expect command.parse(word) succeeds
 }

@@ -1,4 +1,5 @@
-// Plays at random in every valley, against the plain model.
+// Plays at random in every valley, and checks that what the player is told is true of the plain
+// model.
 import random
 import ./atlas
 import ./command
@@ -19,6 +20,141 @@ fn good_line(valley: Valley) -> List<Text> {
   words
 }
 
+fn square_name(x: Int, y: Int) -> Text { "{"ABCDEFGH"[x..x + 1]}{y + 1}" }
+
+// The lines that follow the plan.
+fn expected_status(valley: Valley, line: [Laid]) -> Text {
+  counts = ["straight", "curve", "bridge", "tunnel"].map(kind => {
+    left = model.left_in_stock(valley, line, kind)
+    if left == 1 { "1 {kind}" } else { "{left} {kind}s" }
+  })
+
+  stock = "In stock: {counts.join(", ")}."
+  if model.is_at_summit(valley, line) { return stock }
+
+  end = model.end_of(valley, line)
+  heading = match (end.dx, end.dy) {
+    (0, -1) => "north"
+    (0, 1) => "south"
+    (1, 0) => "east"
+    else => "west"
+  }
+
+  (x, y) = (end.x + end.dx, end.y + end.dy)
+  ahead = if model.is_inside(valley, x, y) {
+    "into {square_name(x, y)} (ground {valley.ground[y][x]})"
+  } else {
+    "out of the valley"
+  }
+
+  words = model.fitting(valley, line).map(choice => choice.word())
+  fits = if words.is_empty() { "Nothing fits: try undo." } else { "Fits: {words.join(" ")}" }
+  "{stock}\nAt height {end.height}, heading {heading} {ahead}. {fits}"
+}
+
+// Every reason that could truly be given for refusing a piece. The game may pick any of them.
+fn true_reasons(valley: Valley, line: [Laid], choice: Choice) -> List<Text> {
+  var reasons = List<Text>()
+  kind = model.kind_of(choice.letter)
+  if model.is_at_summit(valley, line) { reasons.push("the line already ends at the summit") }
+  if model.left_in_stock(valley, line, kind) == 0 { reasons.push("there are no {kind}s in stock") }
+
+  end = model.end_of(valley, line)
+  (x, y) = (end.x + end.dx, end.y + end.dy)
+  if not model.is_inside(valley, x, y) { return reasons + ["it would be outside the valley"] }
+
+  ground = valley.ground[y][x]
+  height = if kind is "bridge" | "tunnel" { end.height + choice.rise } else { Int(ground) }
+  limit = "and the limit is {valley.max_grade}"
+  if height > end.height + valley.max_grade {
+    reasons.push("it would rise by {height - end.height}, {limit}")
+  }
+
+  if height < end.height - valley.max_grade {
+    reasons.push("it would fall by {end.height - height}, {limit}")
+  }
+
+  if kind == "bridge" and height <= ground {
+    reasons.push("a bridge at {height} isn't above the ground, at {ground}")
+  }
+
+  if kind == "tunnel" and height >= ground {
+    reasons.push("a tunnel at {height} isn't below the ground, at {ground}")
+  }
+
+  for other in line.filter(laid => (laid.x, laid.y) == (x, y)) {
+    is_parallel = other.dx * end.dx + other.dy * end.dy != 0
+    if kind == "curve" or other.letter is "l" | "r" or is_parallel {
+      reasons.push("tracks can only cross at a right angle, and not on a curve")
+    }
+
+    gap = (height - other.height).abs()
+    if gap < valley.clearance {
+      reasons.push("the crossing would clear by {gap}, and it needs {valley.clearance}")
+    }
+  }
+
+  reasons
+}
+
+fn car_name(valley: Valley, car: Int) -> Text {
+  if car == valley.cars { "its last car" } else { "car {car} of {valley.cars}" }
+}
+
+// The words of the log's line for piece `at`.
+fn expected_entry(valley: Valley, line: [Laid], at: Int) -> Text {
+  engine = line[at]
+  train = "{"o".repeat(min(at, valley.cars))}@{".".repeat(line.size - at - 1)}"
+  var entry = "{square_name(engine.x, engine.y)} {model.kind_of(engine.letter)} {engine.height} "
+  entry += train.pad_start(line.size, '.')
+  for car in 1..=at {
+    other = line[at - car]
+    if (other.x, other.y) != (engine.x, engine.y) { continue }
+    entry += if car > valley.cars {
+      " crosses empty track: a loop of {car}"
+    } else if other.height < engine.height {
+      " passes {engine.height - other.height} above {car_name(valley, car)}!"
+    } else {
+      " passes {other.height - engine.height} below {car_name(valley, car)}"
+    }
+  }
+
+  entry
+}
+
+fn expected_verdict(valley: Valley, line: [Laid]) -> Text {
+  if not model.is_at_summit(valley, line) { return "NOT YET: the track ends before the summit." }
+  car = model.winning_car(valley, line)
+  if car == 0 {
+    "NOT YET: the train reaches the summit, but never passes above its own tail.\n"
+      + "The line has to cross over itself after a loop of at most {valley.cars} pieces."
+  } else if car < valley.cars {
+    "SOLVED: the engine passes above car {car} of {valley.cars}.\n"
+      + "For a perfect line, make a loop of exactly {valley.cars} pieces.\n"
+      + "Every valley has its railway. Well done!"
+  } else {
+    "SOLVED, with a perfect line: the engine passes above its own last car.\n"
+      + "Every valley has its railway. Well done!"
+  }
+}
+
+fn expect_true_run(report: Str, valley: Valley, line: [Laid]) {
+  expect report.contains("\n\n{expected_status(valley, line)}\n\n")
+  (_, some(log)) = report.cut_text("o a car).\n") else panic("a run has a log")
+  expect log.cut_text("\n\n").0.lines().map(entry => entry.words().list().join(" "))
+    == List.filled_by(line.size, at => expected_entry(valley, line, at))
+  expect report.ends_with("\n\n{expected_verdict(valley, line)}")
+}
+
+fn ask(edit game: Game, typed: Str) -> Text {
+  game.answer(typed) else panic("only quit ends the game")
+}
+
+fn random_choice(edit rng: random.Rng) -> Choice {
+  letter = ["s", "l", "r", "b", "t"][rng.below(5)]
+  Choice { letter, rise: if letter is "b" | "t" { rng.below(7) - 3 } else { 0 } }
+}
+
 test "the game agrees with the model on every refusal, position and verdict" {
   at = each(0..atlas.valleys.size)
   words = good_line(atlas.valleys[at])
@@ -29,21 +165,28 @@ test "the game agrees with the model on every refusal, position and verdict" {
     var game = Game.new([valley]), line = List<Laid>()
     for step in 0..80 {
       is_guided = step < words.size and rng.below(20) > 0
-      letter = if is_guided { words[step][..1] } else { ["s", "l", "r", "b", "t"][rng.below(5)] }
-      rise = if is_guided { words[step][1..].to_int() else 0 } else { rng.below(7) - 3 }
-      typed = if letter is "b" | "t" { "{letter}{rise}" } else { Text(letter) }
-      answer = game.answer(typed) else panic("only quit ends the game")
+      choice = if is_guided { model.choice_of(words[step]) } else { random_choice(edit rng) }
+      answer = ask(edit game, choice.word())
 
-      piece = model.next_piece(valley, line, Choice { letter, rise })
-      expect answer.starts_with("Can't lay") == (piece is none)
-      if piece is some(laid) {
+      if model.next_piece(valley, line, choice) is some(laid) {
         line.push(laid)
-        expect answer.contains("At height {laid.height},") != model.is_at_summit(valley, line)
-        expect answer.contains("SOLVED") == (model.winning_car(valley, line) > 0)
-      } else if rng.below(4) == 0 {
-        _ = game.answer("run")  // Whatever the line is like, it can be drawn and run.
-        _ = game.answer("undo")
+        if model.is_at_summit(valley, line) {
+          expect_true_run(answer, valley, line)
+        } else {
+          expect answer.ends_with("\n\n{expected_status(valley, line)}")
+          expect not answer.contains("SOLVED") and not answer.starts_with("Can't lay")
+        }
+
+        continue
+      }
+
+      expect true_reasons(valley, line, choice)
+        .map(reason => "Can't lay {choice.word()}: {reason}.")
+        .has(answer)
+      if rng.below(4) == 0 and not line.is_empty() {
+        expect_true_run(ask(edit game, "run"), valley, line)
         _ = line.pop()
+        expect ask(edit game, "undo").ends_with("\n\n{expected_status(valley, line)}")
       }
     }
   }
