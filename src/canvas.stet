@@ -13,6 +13,8 @@ pub fn Canvas.write(edit self, x: Size, y: Size, text: Str) {
   }
 }
 
+pub fn Canvas.is_blank(self, x: Size, y: Size) -> Bool { @rows.get(y)?.get(x) is none | some(' ') }
+
 // The rows, with no spaces at their ends, and no newline after the last.
 pub fn Canvas.text(self) -> Text {
   @rows.map(row => Text(row.map(char => "{char}").join("").trim_end())).join("\n")

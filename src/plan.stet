@@ -104,7 +104,8 @@ fn draw_summit(edit canvas: Canvas, railway: Railway) {
       write_toward(edit canvas, valley.summit, railway.end().leaves, steps, " ")
     }
   } else if railway.pieces.any(piece => piece.square == valley.summit) {
-    canvas.write(x - 1, y - 1, "▲")
+    // The heights of a crossing just to the west, such as 20/14, can fill the usual place.
+    canvas.write(x - 1, if canvas.is_blank(x - 1, y - 1) { y - 1 } else { y }, "▲")
   }
 }
 

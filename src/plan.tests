@@ -1,3 +1,5 @@
+import ./atlas
+import ./command
 import ./railway { Move }
 import ./samples { built, plain }
 
@@ -39,4 +41,12 @@ test "a finished line stops at the summit, and the train can be shown on it" {
 test "the summit stays marked over a tunnel" {
   valley = Valley { ..plain(), summit: Square { column: 0, row: 2 } }
   expect draw(built(valley, [:tunnel(-1)])).contains("5   ▲ 4\n 3  S──┄┄┄┄┄┄>")
+}
+
+test "the summit's mark doesn't cover the heights of a crossing beside it" {
+  :lay(moves) = command.parse("r s b+2 l s l s s s r s t-1 t+2 r r s r b+2") else panic("pieces")
+  expect draw(built(atlas.valleys[4], moves)).contains("""
+                           14    15   ^20/14 16    18
+     2        7    10     ╭─────────┄┄║┄┄┄┄▲┄┄┄───╮
+    """)
 }
