@@ -1,4 +1,6 @@
+import crc
 import ./command
+import ./model
 import ./samples { built }
 import ./train
 
@@ -18,6 +20,42 @@ test "every valley can be won with the engine above its last car" {
   at = each(0..valleys.size)
   :lay(moves) = command.parse(solutions[at]) else panic("a solution is a list of pieces")
   expect train.run(built(valleys[at], moves)).verdict is :won(_, car) and car == valleys[at].cars
+}
+
+test "the model agrees that those lines are perfect" {
+  at = each(0..valleys.size)
+  expect model.winning_car(valleys[at], model.line_of(valleys[at], solutions[at]))
+    == valleys[at].cars
+}
+
+// A looser rule or one changed height still leaves a valley that can be won, but it's another
+// puzzle. So change a row only on purpose. The station has its row and its height, the stock has
+// straights, curves, bridges and tunnels, and the ground is a checksum of the height map.
+const as_published = """
+  Name             Station Summit Grade Clearance Cars Stock     Ground
+  Pigtail Knoll    3,0     D4     1     3         4    4,4,1,0   eedffa39
+  Mole's Meadow    2,0     E2     1     3         6    5,6,0,2   f3b89357
+  Long Viaduct     3,0     D1     2     5         8    6,7,3,0   1defa503
+  Shepherd's Wall  5,0     E4     2     4         6    5,6,2,1   dc09056d
+  The Corkscrew    3,0     F2     2     6         4    7,8,2,2   3fc0cefe
+  Ore Road         4,0     E3     1     4         10   8,9,3,2   ab78cc86
+  Widow's Knot     2,0     F4     1     3         8    7,9,2,2   51c9dba6
+  Eagle's Stair    3,0     G6     2     5         6    7,10,3,2  0affba5c
+  """
+
+test "each valley is the puzzle that was published" {
+  rows = as_published.lines()[1..].map(row => row.words().list().join(" "))
+  expect rows.size == valleys.size
+
+  at = each(0..valleys.size)
+  valley = valleys[at]
+  stock = valley.stock
+  heights = valley.ground.map(row => row.map(height => "{height}").join(" ")).join(" / ")
+  expect rows[at]
+    == "{valley.name} {valley.station_row + 1},{valley.station_height} {valley.summit.name()} "
+      + "{valley.max_grade} {valley.clearance} {valley.cars} "
+      + "{stock.straights},{stock.curves},{stock.bridges},{stock.tunnels} "
+      + crc.crc32(0, heights).hex(8)
 }
 
 test "no valley can be climbed by heading straight for the summit" {

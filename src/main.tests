@@ -1,5 +1,8 @@
 // These tests run the real main on a simulated machine.
 import server/scenarios { run_command }
+import ./plan
+import ./railway { Railway }
+import ./wording
 
 fn with_game(scene: fn()) { scenarios.run(main, autostart: false, scene) }
 
@@ -9,6 +12,17 @@ test "the game opens with the first valley, and ends with its input" with scenar
     expect outcome.exit_code == 0 and outcome.stderr == ""
     expect outcome.stdout.contains("== Valley 1: Pigtail Knoll ==")
     expect outcome.stdout.ends_with("heading east into C3 (ground 2). Fits: s l r\n\n")
+  })
+}
+
+test "each valley is played just as the atlas has it" with scenarios {
+  with_game(() => {
+    for at, valley in atlas.valleys {
+      empty = Railway.new(valley)
+      expect run_command("", input: "valley {at + 1}\n").stdout.ends_with(
+        "{wording.briefing(at + 1, valley)}\n\n{plan.draw(empty)}\n\n{wording.status(empty)}\n\n"
+      )
+    }
   })
 }
 
