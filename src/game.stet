@@ -14,8 +14,20 @@ pub type Game { railways: List<Railway>, current: Size } where current < railway
 
 pub fn Game.new(valleys: [Valley]) -> Game {
   require not valleys.is_empty()
+  claim result.railways.size == valleys.size
+  claim every at, railway in result.railways {
+    railway.valley == valleys[at] and railway.pieces.is_empty()
+  }
 
   Game { railways: valleys.map(valley => Railway.new(valley)), current: 0 }
+}
+
+// No valley's rules have changed, and nor has the track in any but the one that was being played.
+spec fn keeps_the_rest(before: Game, after: Game) -> Bool {
+  after.railways.size == before.railways.size and every at, railway in before.railways {
+    after.railways[at].valley == railway.valley
+      and (at == before.current or after.railways[at].pieces == railway.pieces)
+  }
 }
 
 fn Game.railway(self) -> read Railway { @railways[@current] }
@@ -55,6 +67,8 @@ fn Game.progress(self) -> Text {
 
 // Pieces are laid up to the first one that's refused.
 fn Game.lay(edit self, moves: [Move]) -> Text {
+  claim keeps_the_rest(old self, self)
+
   for laid, move in moves {
     @railways[@current].lay(move) catch reason {
       refusal = "Can't lay {command.spell(move)}: {wording.refusal(reason, @railway().valley)}."
@@ -67,6 +81,8 @@ fn Game.lay(edit self, moves: [Move]) -> Text {
 }
 
 fn Game.take_up(edit self, wanted: Int) -> Text {
+  claim keeps_the_rest(old self, self)
+
   count = min(wanted, @railway().pieces.size)
   if count == 0 { return "There's no track to take up." }
 
@@ -102,6 +118,8 @@ fn Game.valley_list(self) -> Text {
 
 // Returns none when the player quits.
 pub fn Game.answer(edit self, line: Str) -> Text? {
+  claim keeps_the_rest(old self, self)
+
   wanted = command.parse(line) catch mistake { return wording.typo(mistake) }
   match wanted {
     :lay(moves) => @lay(moves)
