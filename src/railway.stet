@@ -285,10 +285,6 @@ pub fn Railway.legal_moves(self) -> List<Move> {
     if is_legal(self, move) { result.has(move) }
   }
 
-  prove every move: Move {
-    if is_legal(self, move) { is_within(move, @valley.max_grade) }
-  }
-
   moves_within(@valley.max_grade).filter(move => @allows(move))
 }
 

@@ -128,7 +128,6 @@ pub fn advise(railway: Railway) -> Advice {
   }
 
   for count in 1..=railway.pieces.size {
-    invariant trial.valley == railway.valley
     invariant trial.pieces == railway.pieces[..railway.pieces.size - (count - 1)]
     invariant every fewer in 0..count {
       not can_win(railway.valley, railway.pieces[..railway.pieces.size - fewer], 1)

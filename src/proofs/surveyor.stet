@@ -33,9 +33,13 @@ proof fn win_has_a_next_move(railway: Railway, least_car: Int) {
     }
   } by {
     next_piece_is_legal(railway, line)
-    spec next = line.pieces[railway.pieces.size]
-    prove continues(line, railway.valley, railway.pieces + [next])
-    prove leads_to_win(railway, move_for(railway.end(), next), least_car)
+
+    // It's the move that lays the winning line's own next piece.
+    prove leads_to_win(
+      railway,
+      move_for(railway.end(), line.pieces[railway.pieces.size]),
+      least_car,
+    )
   }
 }
 
@@ -61,14 +65,6 @@ proof fn goes_step_by_step(line: Railway, from: Int, to: Int) {
   if from < to { goes_step_by_step(line, from, to - 1) }
 }
 
-proof fn every_piece_has_a_kind(pieces: [Piece]) {
-  claim pieces.size
-    == pieces.count(piece => piece.kind == :straight)
-      + pieces.count(piece => piece.kind == :curve)
-      + pieces.count(piece => piece.kind == :bridge)
-      + pieces.count(piece => piece.kind == :tunnel)
-}
-
 spec fn whole_stock(valley: Valley) -> Int {
   valley.stock.straights + valley.stock.curves + valley.stock.bridges + valley.stock.tunnels
 }
@@ -76,8 +72,6 @@ spec fn whole_stock(valley: Valley) -> Int {
 proof fn stock_adds_up(line: Railway) {
   claim Kind.all.sum(kind => line.in_stock(kind)) == whole_stock(line.valley) - line.pieces.size
   claim line.pieces.size <= whole_stock(line.valley)
-
-  every_piece_has_a_kind(line.pieces)
 }
 
 // A line that gets to the summit has covered the distance and the climb with the rest of the stock.
@@ -90,6 +84,5 @@ proof fn stock_covers_the_way(railway: Railway, line: Railway) {
   claim valley.summit_height() - railway.end().height <= pieces_left * valley.max_grade
 
   stock_adds_up(line)
-  next_piece_is_legal(railway, line)
   goes_step_by_step(line, railway.pieces.size, line.pieces.size - 1)
 }
