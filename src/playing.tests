@@ -138,11 +138,42 @@ fn expected_verdict(valley: Valley, line: [Laid]) -> Text {
   }
 }
 
+// The squares of a plan that have this mark in their middle.
+fn marked_squares(drawing: Str, mark: Char) -> Set<Text> {
+  var squares = Set<Text>()
+  for y, row in drawing.lines() {
+    for x, character in row.char_list() {
+      if character == mark { squares.add(square_name((x - 10) / 6, (y - 2) / 2)) }
+    }
+  }
+
+  squares
+}
+
+// It shows the whole train, as its engine first passes above the car that the verdict names.
+fn expect_true_photograph(report: Str, valley: Valley, line: [Laid]) {
+  car = model.winning_car(valley, line)
+  (_, after_caption) = report.cut_text("The owner's photograph, taken over ")
+  expect (after_caption is none) == (car == 0)
+  rest = after_caption else return
+
+  names = line.map(laid => square_name(laid.x, laid.y))
+  var at = car
+  while names[at] != names[at - car] or line[at].height < line[at - car].height { at += 1 }
+  expect rest.starts_with("{names[at]}:\n\n")
+
+  drawing = rest.cut_text("\n\nSOLVED").0.trim_prefix("{names[at]}:\n\n")
+  expect marked_squares(drawing, '@') == Set.of([names[at]])
+  expect marked_squares(drawing, 'o')
+    == Set.of(names[..at].last_items(valley.cars).filter(name => name != names[at]))
+}
+
 fn expect_true_run(report: Str, valley: Valley, line: [Laid]) {
   expect report.contains("\n\n{expected_status(valley, line)}\n\n")
   (_, some(log)) = report.cut_text("o a car).\n") else panic("a run has a log")
   expect log.cut_text("\n\n").0.lines().map(entry => entry.words().list().join(" "))
     == List.filled_by(line.size, at => expected_entry(valley, line, at))
+  expect_true_photograph(report, valley, line)
   expect report.ends_with("\n\n{expected_verdict(valley, line)}")
 }
 

@@ -26,11 +26,34 @@ pub spec fn is_tail_crossing(railway: Railway, lower: Int, upper: Int) -> Bool {
     and upper - lower <= railway.valley.cars
 }
 
+// Piece `at` is `rise` above the piece that's `behind` places before it, on the same square.
+spec fn is_crossing(railway: Railway, at: Int, behind: Int, rise: Int) -> Bool {
+  1 <= behind <= at < railway.pieces.size
+    and railway.pieces[at].square == railway.pieces[at - behind].square
+    and railway.pieces[at].height - railway.pieces[at - behind].height == rise
+}
+
 pub fn sight_from(railway: Railway, at: Size) -> Sight {
   require at < railway.pieces.size
   claim if result is :car_below(car, _) { is_tail_crossing(railway, at - car, at) }
   claim every lower in 0..at {
     if is_tail_crossing(railway, lower, at) { result is :car_below(car, _) and car == at - lower }
+  }
+
+  // The numbers that the log reports are the real ones.
+  claim (result is :nothing)
+    == every earlier in 0..at { railway.pieces[earlier].square != railway.pieces[at].square }
+  claim if result is :car_below(car, gap) {
+    car <= railway.valley.cars and is_crossing(railway, at, car, gap)
+  }
+
+  claim if result is :car_above(car, gap) {
+    car <= railway.valley.cars and gap > 0 and is_crossing(railway, at, car, -gap)
+  }
+
+  claim if result is :empty_track(length) {
+    railway.valley.cars < length <= at
+      and railway.pieces[at - length].square == railway.pieces[at].square
   }
 
   engine = railway.pieces[at]
