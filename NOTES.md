@@ -12,6 +12,8 @@
 5. A piece that breaks no rule is never refused, and a refused piece changes nothing.
 6. I win just when the line reaches the summit and the engine passes above its own train, which is then on both levels at once.
 7. Every valley can be won, and none by heading straight for the summit.
+8. What I'm told and shown is what the rules use, and "Fits:" lists every legal move and no other.
+9. A hint never leads me away from a win, and never has me take up more than I must for one.
 
 ## Other rules
 - A piece's height is taken at the middle of its square, where tracks cross. The first piece's grade is measured from the station.
@@ -22,5 +24,6 @@
 - Commands ignore case, and pieces can be spelled out, as in `left` or `bridge+2`. `b+` means `b+1`.
 - `undo N` with fewer than N pieces laid takes up all of them, and says how many.
 - A hint aims for a perfect line if one can still be had from the track as it is, and otherwise for any win.
+- When track passes over or under the summit, the plan marks it with ▲ above and to the left, or on the track's own row if a crossing's heights are in the way.
 - All valleys are open from the start. Each keeps its track during a sitting, and counts as solved for as long as that track wins. Nothing is saved.
 - The game exits with 0 on `quit` or at the end of its input, won or not.

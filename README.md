@@ -56,17 +56,38 @@ Proved, for any valley and any track that's laid in it:
 - Track never climbs or falls faster than the limit.
 - Pieces that share a square cross at a right angle, with at least the required clearance.
 - The pieces used never exceed the stock.
+- The pieces in stock are exactly those that aren't in the line.
 - The track is one unbroken line from the station, inside the valley, with bridges above the
-  ground, tunnels below it and all else on it.
-- Until the line reaches the summit, a piece is refused only if it would break one of those rules.
-  A refused piece leaves the track as it was, and taking up removes just the last pieces.
+  ground, tunnels below it and all else on it. It goes no further once it's on the summit.
+- A move lays the piece that it names: a left curve turns left on the map, and a bridge or a tunnel
+  rises by just what was asked.
+- A piece is refused only if it would break one of those rules. A refused piece leaves the track as
+  it was, and taking up removes just the last pieces.
+- The moves that fit are all those that the rules allow next, and no others.
 - The train's run is judged a win just when the line reaches the summit, and passes above itself
   after a loop of no more pieces than the train has cars.
+- What the engine meets at a crossing is worked out truly: which car, or how long the loop is, and
+  how far above or below the car is.
+- A hint's piece is legal and keeps a win in reach, and a perfect line if one can still be had. A
+  hint's `undo` takes up the fewest pieces that allow any win. A hint says that the line wins, or
+  that the valley can't be won, just when that's so.
+- Nothing that you type changes a valley's rules, or the track in another valley.
 
-Those proofs take on trust a few small helpers, which are only tested, against a plain model of the
-game: reading the height map and the stock, the compass, the station's place, which piece a move
-stands for, and whether the line has reached the summit.
+The proofs cover the height map, the stock, the compass, the station's place and the summit test
+too. They are about calls that return, so they don't rule out a crash or a slow hint. They stop at
+values: reading what you type, passing it on to the rules, and turning the results into words and
+drawings are only tested.
 
-Also only tested: that every valley has a perfect line and can't be climbed head on, that hints
-lead to a win, the reading of commands, and all that's drawn and printed. Indexes and arithmetic
-that the compiler couldn't prove safe are checked at run time.
+Only tested:
+- The reading of commands, and that each does its own job.
+- That what you're told is true. Random play in every valley compares the status with its `Fits:`,
+  the refusals, the log, the photograph and the verdict with a plain model, which shares no code
+  with the game. The briefing is checked on generated numbers.
+- That the plan and the profile show the true heights. They're read back for a sample of the lines
+  in every valley, and again with the valleys raised by 60.
+- That every valley has a perfect line and can't be climbed head on, and that its rules, stock and
+  ground haven't changed.
+- That the built program answers promptly, and survives long or damaged input (test/play.sh).
+
+Checked at run time: the limits on a valley's numbers, that its summit is on the map, and any index
+or arithmetic that the compiler couldn't prove safe.
