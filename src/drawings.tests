@@ -76,6 +76,22 @@ fn expect_true_square(sheet: Sheet, railway: Railway, square: Square) {
   }
 }
 
+// Rails run unbroken from the middle of each piece to the next, and each half is of its own kind.
+fn expect_true_rails(sheet: Sheet, railway: Railway) {
+  track = [railway.start()] + railway.pieces
+  for at, piece in railway.pieces {
+    (before, heading) = (track[at], piece.enters)
+    (x, y) = middle_of(before.square)
+    span = if heading.rows == 0 { 6 } else { 2 }
+    for steps in 1..span {
+      drawn = sheet.text_at(x + steps * heading.columns, y + steps * heading.rows)
+      expect drawn == "▲"  // The summit's mark has its own checks.
+        or (2 * steps <= span and drawn == rail(before.kind, heading))
+        or (2 * steps >= span and drawn == rail(piece.kind, heading))
+    }
+  }
+}
+
 fn expect_true_plan(railway: Railway) {
   valley = railway.valley
   drawing = plan.draw(railway)
@@ -87,6 +103,7 @@ fn expect_true_plan(railway: Railway) {
   (x, y) = middle_of(Square { column: -1, row: valley.station_row })
   expect sheet.text_at(x, y) == "S" and sheet.label_at(x + 1, y - 1) == "{valley.station_height}"
   expect drawing.count("▲") == 1
+  expect_true_rails(sheet, railway)
 
   if railway.reaches_summit() { return }
   end = railway.end()
