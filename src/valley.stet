@@ -1,11 +1,12 @@
 // One puzzle: the ground, the rules of its railway, the train and the stock of pieces.
 import ./grid { Heading, Square }
 
-// The plan has room for two digits, and a letter for each column.
+// The plan has room for two digits.
 pub type Ground = Int where 0 <= it <= 99
 
+// The drawings have room for a square's name of one letter and two digits.
 pub type HeightMap = List<List<Ground>>
-  where it.size > 0 and it.all(row => row.size == it[0].size and 1 <= row.size <= 26)
+  where 1 <= it.size <= 99 and it.all(row => row.size == it[0].size and 1 <= row.size <= 26)
 
 pub type Kind = straight | curve | bridge | tunnel
 pub data Stock { straights: Size, curves: Size, bridges: Size, tunnels: Size }
@@ -39,7 +40,10 @@ pub data Valley {
   clearance: Positive,
   cars: Positive,  // These follow the engine. Each is one piece long, and so is the engine.
   stock: Stock,
-} where 0 <= summit.row < ground.size and 0 <= summit.column < ground[0].size
+}
+  where station_row < ground.size
+    and 0 <= summit.row < ground.size
+    and 0 <= summit.column < ground[0].size
 
 pub fn Valley.rows(self) -> Size { @ground.size }
 
