@@ -1,7 +1,8 @@
 import ./atlas
 import ./command
 import ./railway { Move }
-import ./samples { built, plain }
+import ./samples { built, plain, valley_of }
+import ./valley { Ground }
 
 const pigtail: [Move] = [:straight, :tunnel(-1), :left, :left, :left, :bridge(2), :left]
 
@@ -49,4 +50,10 @@ test "the summit's mark doesn't cover the heights of a crossing beside it" {
                            14    15   ^20/14 16    18
      2        7    10     ╭─────────┄┄║┄┄┄┄▲┄┄┄───╮
     """)
+}
+
+test "a crossing's heights don't cover the next square's, however long they are" {
+  valley = Valley { ..valley_of(List.filled(5, List<Ground>.filled(5, 99))), max_grade: 4 }
+  drawing = draw(built(valley, [:straight, :bridge(1), :left, :left, :left, :bridge(4)]))
+  expect drawing.contains("║103/100│99\n")
 }
