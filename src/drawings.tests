@@ -1,10 +1,12 @@
 // Reads the plan and the profile back, as a player would, and compares them with the track.
+import random
 import ./atlas
 import ./grid { Heading, Square }
 import ./plan
 import ./profile
-import ./railway { Piece, Railway }
-import ./valley { Kind, Valley }
+import ./railway { Move, Piece, Railway }
+import ./samples { built, valley_of }
+import ./valley { Grade, Ground, Kind, Valley }
 
 type Sheet { rows: List<List<Char>> }
 
@@ -43,13 +45,27 @@ table sides(character: Str) -> Str {
   else              => "none"
 }
 
+const station_x = 4
+
+// On the plan, the letter A is one square east of the station.
+fn Sheet.square_width(self) -> Int {
+  (@rows[0].find('A') else panic("a plan names its columns")) - station_x
+}
+
 // The middle of a square on the plan. The margins are checked against this.
-fn middle_of(square: Square) -> (Int, Int) { (10 + 6 * square.column, 2 + 2 * square.row) }
+fn Sheet.middle_of(self, square: Square) -> (Int, Int) {
+  (station_x + @square_width() * (square.column + 1), 2 + 2 * square.row)
+}
+
+// How many characters it is from the middle of a square to the middle of the next.
+fn Sheet.span(self, heading: Heading) -> Int {
+  if heading.rows == 0 { @square_width() } else { 2 }
+}
 
 fn expect_true_square(sheet: Sheet, railway: Railway, square: Square) {
   valley = railway.valley
-  (x, y) = middle_of(square)
-  expect sheet.text_at(x, 0) == "ABCDEFGH"[square.column..square.column + 1]
+  (x, y) = sheet.middle_of(square)
+  expect sheet.text_at(x, 0) == "ABCDEFGHIJKLMNOPQRSTUVWXYZ"[square.column..square.column + 1]
   expect sheet.text_at(0, y, 2).trim() == "{square.row + 1}"
 
   here = railway.pieces.filter(piece => piece.square == square).sorted_by(piece => -piece.height)
@@ -71,7 +87,8 @@ fn expect_true_square(sheet: Sheet, railway: Railway, square: Square) {
   expect sides(sheet.text_at(x, y)) == joined.map(side => side.name).join(" ")
   if top.kind != :curve { expect sheet.text_at(x, y) == rail(top.kind, top.enters) }
   if square == valley.summit {
-    is_crowded = sheet.label_at(x - 5, y - 1).size == 5
+    room = sheet.square_width() - 1
+    is_crowded = sheet.label_at(x - room, y - 1).size == room
     expect sheet.text_at(x - 1, if is_crowded { y } else { y - 1 }) == "▲"
   }
 }
@@ -81,8 +98,8 @@ fn expect_true_rails(sheet: Sheet, railway: Railway) {
   track = [railway.start()] + railway.pieces
   for at, piece in railway.pieces {
     (before, heading) = (track[at], piece.enters)
-    (x, y) = middle_of(before.square)
-    span = if heading.rows == 0 { 6 } else { 2 }
+    (x, y) = sheet.middle_of(before.square)
+    span = sheet.span(heading)
     for steps in 1..span {
       drawn = sheet.text_at(x + steps * heading.columns, y + steps * heading.rows)
       expect drawn == "▲"  // The summit's mark has its own checks.
@@ -100,15 +117,16 @@ fn expect_true_plan(railway: Railway) {
     for column in 0..heights.size { expect_true_square(sheet, railway, Square { column, row }) }
   }
 
-  (x, y) = middle_of(Square { column: -1, row: valley.station_row })
+  (x, y) = sheet.middle_of(Square { column: -1, row: valley.station_row })
   expect sheet.text_at(x, y) == "S" and sheet.label_at(x + 1, y - 1) == "{valley.station_height}"
   expect drawing.count("▲") == 1
   expect_true_rails(sheet, railway)
 
   if railway.reaches_summit() { return }
   end = railway.end()
-  (end_x, end_y) = middle_of(end.square)
-  expect sheet.text_at(end_x + 3 * end.leaves.columns, end_y + end.leaves.rows)
+  (end_x, end_y) = sheet.middle_of(end.square)
+  edge = sheet.span(end.leaves) / 2
+  expect sheet.text_at(end_x + edge * end.leaves.columns, end_y + edge * end.leaves.rows)
     == match end.leaves {
       :north => "^"
       :east => ">"
@@ -171,7 +189,7 @@ fn expect_true_profile(railway: Railway) {
 
   for at, piece in track {
     name = if at == 0 { "S" } else { piece.square.name() }
-    expect sheet.text_at(5 + 3 * at, sheet.rows.size - 1, 2).trim() == name
+    expect sheet.text_at(5 + 3 * at, sheet.rows.size - 1, 3).trim() == name
   }
 }
 
@@ -213,4 +231,54 @@ test "the drawings show the true heights, in every valley and at any altitude" {
 
     visited += 1
   })
+}
+
+// A small valley, so that track often crosses, on ground that's near `level`.
+fn rolling_valley(edit rng: random.Rng, level: Ground, max_grade: Grade) -> Valley {
+  (rows, columns) = (3 + rng.below(3), 3 + rng.below(3))
+  ground = List.filled_by(rows, _ => {
+    List.filled_by(columns, _ => Ground((level + rng.below(3) - 1).clamp(0, 99)))
+  })
+
+  summit = Square { column: rng.below(columns), row: rng.below(rows) }
+  Valley { ..valley_of(ground), station_row: rng.below(rows), summit, max_grade, clearance: 1 }
+}
+
+// Lays a piece that fits, or else takes up a few. Half of its tries are curves, to make loops.
+fn wander(edit railway: Railway, edit rng: random.Rng) {
+  kind = [Kind.straight, :curve, :curve, :curve, :bridge, :tunnel][rng.below(6)]
+  if rng.choice(railway.legal_moves().filter(move => move.kind() == kind)) is some(move) {
+    railway.lay(move) catch _ { panic("a legal move can be laid") }
+  } else if railway.legal_moves().is_empty() {
+    railway.take_up(min(1 + rng.below(3), railway.pieces.size))
+  }
+}
+
+// Bridges go above the highest ground, and tunnels below the lowest, so heights can be any length.
+test "the drawings show the true heights, in valleys that aren't in the atlas" (
+  level: Ground,
+  max_grade: Grade,
+  seed: u32,
+) {
+  var rng = random.new(seed)
+  var railway = Railway.new(rolling_valley(edit rng, level, max_grade))
+  for _ in 0..100 {
+    wander(edit railway, edit rng)
+    if has_crossing(railway) { expect_true_plan(railway) }
+  }
+
+  expect_true_plan(railway)
+  expect_true_profile(railway)
+}
+
+test "the drawings hold the largest map, and its highest and deepest track" {
+  (level, slope) = each((Ground(99), Move.bridge(9)), (Ground(0), Move.tunnel(-9)))
+  var valley = valley_of(List.filled(99, List.filled(26, level)))
+  valley.station_row = 0
+  valley.max_grade = 9
+  valley.stock.bridges = 98
+  valley.stock.tunnels = 98
+  railway = built(valley, [Move.right] + List.filled(98, slope))
+  expect_true_plan(railway)
+  expect_true_profile(railway)
 }
