@@ -42,3 +42,9 @@ expect_text 'At height 0, heading east into A3'
 printf 's \377\000\033\nvalleys\n' | "$PROGRAM" > out
 expect_text "I don't understand"
 expect_text "8. Eagle's Stair"
+
+# Input that can't be read isn't the end of the input.
+status=0
+"$PROGRAM" < . > /dev/null 2> out || status=$?
+[ "$status" = 1 ] || { echo "expected the exit code 1, but got $status"; exit 1; }
+expect_text "over-its-own-tail: \"standard input\": it's a folder"
