@@ -1,6 +1,7 @@
 // Over Its Own Tail, a track-laying puzzle. It answers each line of standard input.
 import cli
 import io
+import system
 import ./atlas
 import ./game { Game }
 
@@ -23,6 +24,6 @@ fn play() {
 
 fn main() -> u8 {
   _ = cli.read<Options>(program) catch e { return cli.report(e) }
-  play() catch e { return io.report(1, "{program}: {e}") }
+  play() catch e { return io.report(1, "{system.unquoted_line(program)}: {e}") }
   0
 }
