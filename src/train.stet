@@ -90,6 +90,10 @@ pub fn run(railway: Railway) -> Journey {
       and railway.pieces[at].height - railway.pieces[at - car].height >= railway.valley.clearance
   }
 
+  // The log gets what the engine meets on every piece, in order.
+  claim result.sights.size == railway.pieces.size
+  claim every at, sight in result.sights { sight == sight_from(railway, at) }
+
   var sights = List<Sight>(), verdict = Verdict.no_tail_crossing
   for at in 0..railway.pieces.size {
     sight = sight_from(railway, at)
