@@ -5,7 +5,7 @@ import ./plan
 import ./profile
 import ./railway { Move, Railway }
 import ./surveyor
-import ./train
+import ./train { wins }
 import ./valley { Valley }
 import ./wording
 
@@ -49,10 +49,21 @@ fn Game.inspection(self) -> Text {
   report
 }
 
-fn is_solved(railway: Railway) -> Bool { train.run(railway).verdict is :won(_, _) }
+type Standing = unsolved | solved | perfect
+
+fn standing(railway: Railway) -> Standing {
+  // Reaching the summit isn't enough, and only passing above the last car is perfect.
+  claim (result != :unsolved) == wins(railway, 1)
+  claim (result == :perfect) == wins(railway, railway.valley.cars)
+
+  match train.run(railway).verdict {
+    :won(_, car) => if car == railway.valley.cars { :perfect } else { :solved }
+    :short_of_summit | :no_tail_crossing => :unsolved
+  }
+}
 
 fn Game.farewell(self) -> Text {
-  if @railways.all(railway => is_solved(railway)) {
+  if @railways.all(railway => standing(railway) != :unsolved) {
     return "Every valley has its railway. Well done!"
   }
 
@@ -99,18 +110,17 @@ fn Game.go_to(edit self, number: Int) -> Text {
   @opening()
 }
 
-fn standing(railway: Railway) -> Str {
-  match train.run(railway).verdict {
-    :won(_, car) => if car == railway.valley.cars { " (perfect)" } else { " (solved)" }
-    :short_of_summit | :no_tail_crossing => ""
-  }
+table badge(standing: Standing) -> Str {
+  :unsolved => ""
+  :solved   => " (solved)"
+  :perfect  => " (perfect)"
 }
 
 fn Game.valley_list(self) -> Text {
   var lines = List<Text>()
   for at, railway in @railways {
     marker = if at == @current { ">" } else { " " }
-    lines.push("{marker} {at + 1}. {railway.valley.name}{standing(railway)}")
+    lines.push("{marker} {at + 1}. {railway.valley.name}{badge(standing(railway))}")
   }
 
   lines.join("\n")

@@ -88,6 +88,14 @@ test "the game ends well only when every valley is solved" {
   expect game.answer("valleys") == "> 1. Test Valley (solved)\n  2. Test Valley (perfect)"
 }
 
+test "reaching the summit without a tail crossing doesn't solve a valley" {
+  var game = Game.new([plain(), plain()])
+  expect game.answer("s s s r s l s") is some(first) and first.contains("never passes above")
+  _ = game.answer("next")
+  expect game.answer(winning_line) is some(second) and second.ends_with("to see which are left.")
+  expect game.answer("valleys") == "  1. Test Valley\n> 2. Test Valley (perfect)"
+}
+
 test "a hint says what to type, and lays nothing" {
   var game = Game.new(atlas.valleys)
   opening = game.opening()

@@ -4,7 +4,7 @@ part proofs/surveyor
 
 import ./grid { Square, is_left_turn }
 import ./railway { Move, Piece, Railway, Rise, can_lay }
-import ./train { is_tail_crossing }
+import ./train { wins }
 import ./valley { Kind, Valley }
 
 pub type Advice =
@@ -20,15 +20,6 @@ spec fn continues(line: Railway, valley: Valley, laid: [Piece]) -> Bool {
 
 spec fn goes_beyond(line: Railway, railway: Railway) -> Bool {
   continues(line, railway.valley, railway.pieces) and line.pieces.size > railway.pieces.size
-}
-
-// The line reaches the summit, and the engine passes above car `least_car` or a later one.
-spec fn wins(line: Railway, least_car: Int) -> Bool {
-  line.reaches_summit() and any upper in 0..line.pieces.size {
-    any lower in 0..upper {
-      is_tail_crossing(line, lower, upper) and upper - lower >= least_car
-    }
-  }
 }
 
 // This ranges over all the lines that Railway's claims allow, whether or not a search finds them.

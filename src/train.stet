@@ -26,6 +26,15 @@ pub spec fn is_tail_crossing(railway: Railway, lower: Int, upper: Int) -> Bool {
     and upper - lower <= railway.valley.cars
 }
 
+// The line reaches the summit, and the engine passes above car `least_car` or a later one.
+pub spec fn wins(line: Railway, least_car: Int) -> Bool {
+  line.reaches_summit() and any upper in 0..line.pieces.size {
+    any lower in 0..upper {
+      is_tail_crossing(line, lower, upper) and upper - lower >= least_car
+    }
+  }
+}
+
 // Piece `at` is `rise` above the piece that's `behind` places before it, on the same square.
 spec fn is_crossing(railway: Railway, at: Int, behind: Int, rise: Int) -> Bool {
   1 <= behind <= at < railway.pieces.size
