@@ -1,9 +1,9 @@
 // A sitting at the game: it takes the player's lines, and returns what to print.
-import ./command
+import ./command { Command }
 import ./logbook
 import ./plan
 import ./profile
-import ./railway { Move, Railway }
+import ./railway { Move, Railway, is_legal, is_meant_by, piece_before }
 import ./surveyor
 import ./train { wins }
 import ./valley { Valley }
@@ -27,6 +27,47 @@ spec fn keeps_the_rest(before: Game, after: Game) -> Bool {
   after.railways.size == before.railways.size and every at, railway in before.railways {
     after.railways[at].valley == railway.valley
       and (at == before.current or after.railways[at].pieces == railway.pieces)
+  }
+}
+
+// The line has grown by the pieces that the moves ask for, up to the first that breaks a rule.
+spec fn has_laid(before: Railway, after: Railway, moves: [Move]) -> Bool {
+  count = after.pieces.size - before.pieces.size
+  0 <= count <= moves.size
+    and has_added(before, after, moves[..count])
+    and (count == moves.size or not is_legal(after, moves[count]))
+}
+
+spec fn has_added(before: Railway, after: Railway, moves: [Move]) -> Bool {
+  start = before.pieces.size
+  after.pieces.size == start + moves.size
+    and before.pieces.is_prefix_of(after.pieces)
+    and every at in start..after.pieces.size {
+      is_meant_by(moves[at - start], piece_before(after.valley, after.pieces, at), after.pieces[at])
+    }
+}
+
+spec fn has_taken_up(before: Railway, after: Railway, count: Int) -> Bool {
+  after.pieces.is_prefix_of(before.pieces)
+    and after.pieces.size == max(before.pieces.size - count, 0)
+}
+
+// Only laying and taking up change the track, and just as asked.
+spec fn has_obeyed(before: Railway, after: Railway, wanted: Command) -> Bool {
+  match wanted {
+    :lay(moves) => has_laid(before, after, moves)
+    :undo(count) => has_taken_up(before, after, count)
+    :clear => after.pieces.is_empty()
+    else => after.pieces == before.pieces
+  }
+}
+
+// The player changes valley only by asking for one that exists.
+spec fn valley_after(game: Game, wanted: Command) -> Int {
+  match wanted {
+    :valley(number) if 1 <= number <= game.railways.size => number - 1
+    :next if game.current + 1 < game.railways.size => game.current + 1
+    else => game.current
   }
 }
 
@@ -78,9 +119,12 @@ fn Game.progress(self) -> Text {
 
 // Pieces are laid up to the first one that's refused.
 fn Game.lay(edit self, moves: [Move]) -> Text {
-  claim keeps_the_rest(old self, self)
+  claim keeps_the_rest(old self, self) and @current == old @current
+  claim has_laid((old self).railway(), @railway(), moves)
 
   for laid, move in moves {
+    invariant has_added((old self).railway(), @railway(), moves[..laid])
+
     @railways[@current].lay(move) catch reason {
       refusal = "Can't lay {command.spell(move)}: {wording.refusal(reason, @railway().valley)}."
       if laid == 0 { return refusal }
@@ -92,7 +136,9 @@ fn Game.lay(edit self, moves: [Move]) -> Text {
 }
 
 fn Game.take_up(edit self, wanted: Int) -> Text {
-  claim keeps_the_rest(old self, self)
+  require wanted >= 0
+  claim keeps_the_rest(old self, self) and @current == old @current
+  claim has_taken_up((old self).railway(), @railway(), wanted)
 
   count = min(wanted, @railway().pieces.size)
   if count == 0 { return "There's no track to take up." }
@@ -129,6 +175,12 @@ fn Game.valley_list(self) -> Text {
 // Returns none when the player quits.
 pub fn Game.answer(edit self, line: Str) -> Text? {
   claim keeps_the_rest(old self, self)
+  claim if command.parse(line) fails _ { self == old self and result is not none }
+  claim if command.parse(line) returns wanted {
+    has_obeyed((old @railways)[old @current], @railways[old @current], wanted)
+      and @current == valley_after(old self, wanted)
+      and (result is none) == (wanted is :quit)
+  }
 
   wanted = command.parse(line) catch mistake { return wording.typo(mistake) }
   match wanted {

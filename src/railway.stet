@@ -47,7 +47,7 @@ fn platform(valley: Valley) -> Piece {
 
 // The rules, for the claims below. The code has its own tests of them, which also say why not.
 
-spec fn piece_before(valley: Valley, pieces: [Piece], at: Int) -> Piece {
+pub spec fn piece_before(valley: Valley, pieces: [Piece], at: Int) -> Piece {
   if 1 <= at <= pieces.size { pieces[at - 1] } else { platform(valley) }
 }
 
