@@ -5,6 +5,12 @@ expect parse("") == :lay([])
 expect parse("undo") == :undo(1) and parse("u 3") == :undo(3)
 expect parse("valley 2") == :valley(2) and parse("valley") == :valleys
 
+test "a short or other name means the same as the one in the help" {
+  (other, name) =
+    each(("u", "undo"), ("map", "plan"), ("?", "help"), ("q", "quit"), ("exit", "quit"))
+  expect parse(other) == parse(name)
+}
+
 expect parse("s x l") fails :unknown("x")
 expect parse("é+") fails :unknown("é+")
 expect parse("l+1") fails :rise_on_ground("l+1")
@@ -17,6 +23,10 @@ test "numbers that are out of range are typos" {
 
 test "moves read back as they're spelled" (moves: List<Move>) {
   expect parse(moves.map(move => spell(move)).join(" ")) == :lay(moves)
+}
+
+test "a long line keeps all of its pieces" {
+  expect parse("s b+1 ".repeat(500)) is :lay(moves) and moves.size == 1000
 }
 
 test "any line is a command or a typo" (line: Text) {
