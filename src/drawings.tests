@@ -80,6 +80,8 @@ fn expect_true_square(sheet: Sheet, railway: Railway, square: Square) {
 
   if square == valley.summit and railway.reaches_summit() {
     expect sheet.text_at(x, y) == "▲"
+    beyond = railway.end().leaves
+    expect sheet.text_at(x + beyond.columns, y + beyond.rows) == " "
     return
   }
 
