@@ -72,22 +72,28 @@ Proved, for any valley and any track that's laid in it:
   hint's `undo` takes up the fewest pieces that allow any win. A hint says that the line wins, or
   that the valley can't be won, just when that's so.
 - Nothing that you type changes a valley's rules, or the track in another valley.
+- Once a line has been read, its pieces are laid in order up to the first that breaks a rule,
+  `undo` and `clear` take up just what was asked, and any other command or a typo leaves the track
+  alone. Only `valley` and `next` change the valley, and only `quit` ends the game.
+- A valley is rated solved just when its line wins, and perfect just when the engine passes
+  above the last car.
 
 The proofs cover the height map, the stock, the compass, the station's place and the summit test
 too. They are about calls that return, so they don't rule out a crash or a slow hint. They stop at
-values: reading what you type, passing it on to the rules, and turning the results into words and
-drawings are only tested.
+values: reading what you type, choosing what to show, and turning it into words and drawings are
+only tested.
 
 Only tested:
-- The reading of commands, and that each does its own job.
+- The reading of commands, and what each one prints, including the list of valleys and the farewell.
 - That what you're told is true. Random play in every valley compares the status with its `Fits:`,
   the refusals, the log, the photograph and the verdict with a plain model, which shares no code
   with the game. The briefing is checked on generated numbers.
-- That the plan and the profile show the true heights. They're read back for a sample of the lines
-  in every valley, and again with the valleys raised by 60.
+- That the plan and the profile show the true heights and track. They're read back for a sample of
+  the lines in every valley, again with the valleys raised by 60, in generated valleys at any
+  height, and on the largest map.
 - That every valley has a perfect line and can't be climbed head on, and that its rules, stock and
   ground haven't changed.
 - That the built program answers promptly, and survives long or damaged input (test/play.sh).
 
-Checked at run time: the limits on a valley's numbers, that its summit is on the map, and any index
-or arithmetic that the compiler couldn't prove safe.
+Checked at run time: the limits on a valley's numbers, that its station and summit are on the map,
+and any index or arithmetic that the compiler couldn't prove safe.
