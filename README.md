@@ -74,7 +74,8 @@ Proved, for any valley and any track that's laid in it:
 - Nothing that you type changes a valley's rules, or the track in another valley.
 - Once a line has been read, its pieces are laid in order up to the first that breaks a rule,
   `undo` and `clear` take up just what was asked, and any other command or a typo leaves the track
-  alone. Only `valley` and `next` change the valley, and only `quit` ends the game.
+  alone. Only `valley` and `next` take you to another valley, and no command but `quit` ends the
+  game.
 - A valley is rated solved just when its line wins, and perfect just when the engine passes
   above the last car.
 
