@@ -1,8 +1,8 @@
 # Notes
 
 ## Open questions
-- **Must the engine pass above the very last car?** The spec's first line says "its own last car", but its rule asks only for a loop that's "short enough for the train to occupy both levels at once". The program follows the rule: passing above any of its own cars wins. Passing above the last one is called a perfect line, and every valley has one. Requiring it would refuse 7 of the 97 winning lines in Shepherd's Wall and 32 of the 44 in Ore Road, and none elsewhere.
-- **Does the limit hold downhill?** The spec only speaks of climbing. Trains come back down, so it holds both ways. Letting straights and curves fall freely would add 8 winning lines in Ore Road, and none elsewhere.
+- **Is `valley Valley 1: Pigtail Knoll` meant to name the built-in valley?** The ticket's fifth case has that line in easy.txt, and expects `Pigtail Knoll differs from the built-in valley.` By the ticket's words alone it's a new name, and the file would load. It may be a heading that was pasted by mistake. The program follows the case, and goes no further: each of the eight built-in headings stands for its valley's name, and any other name is taken as written.
+- **Is 2 MB 2,000,000 bytes or 2,097,152?** The program takes the larger, so that it refuses nothing that either would allow.
 
 ## Rules that must always hold
 1. Track never climbs or falls faster than the valley's limit.
@@ -11,11 +11,14 @@
 4. My track is one unbroken line from the station, inside the valley, with bridges above the ground, tunnels below it and all else on it.
 5. A piece that breaks no rule is never refused, and a refused piece changes nothing.
 6. I win just when the line reaches the summit and the engine passes above its own train, which is then on both levels at once.
-7. Every valley can be won, and none by heading straight for the summit.
+7. Every valley I can play has a perfect line, and none can be won by heading straight for the summit.
 8. What I'm told and shown is what the rules use, and "Fits:" lists every legal move and no other.
-9. A hint never leads me away from a win, and never has me take up more than I must for one.
+9. A hint never leads me away from a win, and never has me take up more than I must for one. The surveyor never guesses: if its work runs out, it says that it can't tell, which never happens in a built-in valley.
+10. Loaded track obeys every rule, and a refused load changes nothing.
+11. What I save always loads in a new game, with the same valleys and track. A refused save leaves the file as it was.
 
 ## Other rules
+- Passing above any of the train's cars wins, and the grade limit holds downhill too. The owner has settled both.
 - A piece's height is taken at the middle of its square, where tracks cross. The first piece's grade is measured from the station.
 - An engine that passes *under* its own train doesn't win.
 - The line ends at the first straight or curve on the summit's square. A bridge over that square or a tunnel under it goes on, and the last piece may cross it.
@@ -23,8 +26,14 @@
 - A line of several pieces is laid up to the first that's refused. A line with a typo lays nothing, and a blank line shows the plan, and runs the train if the line is at the summit.
 - Commands ignore case, and pieces can be spelled out, as in `left` or `bridge+2`. `b+` and `b1` mean `b+1`. `u`, `map`, `?` and `valley` alone mean `undo`, `plan`, `help` and `valleys`, and `q` and `exit` mean `quit`.
 - `undo N` with fewer than N pieces laid takes up all of them, and says how many. A number too large for 64 bits is a typo.
-- A hint aims for a perfect line if one can still be had from the track as it is, and otherwise for any win.
+- A hint aims for a perfect line if one can still be had from the track as it is, and otherwise for any win. If the surveyor can't settle whether a perfect line is left, it can't tell, even if some other win is near.
 - When track passes over or under the summit, the plan marks it with ▲ above and to the left, or on the track's own row if a crossing's heights are in the way.
 - The plan's squares widen if a crossing's heights need more than five characters. No valley in the atlas has such a crossing.
-- All valleys are open from the start. Each keeps its track during a sitting, and counts as solved for as long as that track wins. Nothing is saved.
+- All valleys are open from the start. Each keeps its track during a sitting, and counts as solved for as long as that track wins. Nothing is saved or loaded unless I ask, and `save` replaces a file without asking.
+- In a file, keywords and the summit's letter ignore case, and names don't. Spaces around a line, CR LF and a byte-order mark are ignored. Numbers are plain digits, and a character is a Unicode code point.
+- A station or a summit that's off the ground is a mistake of form on its own line, and so is a repeated name. A file that ends too soon is refused at the line after its last.
+- A load that would make more than 99 valleys is refused after its form is checked, and before its valleys are.
+- `track` with no pieces clears the track. `solution` with none, or with pieces beyond the summit, isn't a perfect line.
+- A valley's solution is the one in the file that it was last loaded from, or none if that had none. A built-in valley has none until a file gives it one.
+- `load` or `save` with no FILE is a typo. FILE is taken as typed, from the folder that the game was started in, so `~` and quotes aren't special.
 - The game exits with 0 on `quit` or at the end of its input, won or not, and with 1 if its input can't be read.
