@@ -12,6 +12,20 @@ pub type Advice =
   | lay(Move)
   | take_up(count: Size)  // The fewest pieces to take up before the line can be finished.
   | impossible
+  | unsettled  // The work ran out first.
+
+// The steps that one hint, or one valley's check, may take. README.md states this.
+pub const work_limit = 1_000_000_000
+
+type Work { steps_left: Int }
+type OutOfWork {}
+
+// Trying a piece, or running the train over one, looks at every piece of the line. So it costs more
+// on a long line, which keeps a step's time about the same in any valley.
+fn Work.spend(edit self, tries: Int, railway: Railway) {
+  @steps_left -= tries * (railway.pieces.size + 30)
+  if @steps_left < 0 { fail OutOfWork {} }
+}
 
 // The line begins with the pieces that were laid, in the same valley.
 spec fn continues(line: Railway, valley: Valley, laid: [Piece]) -> Bool {
@@ -57,11 +71,15 @@ fn is_out_of_reach(railway: Railway) -> Bool {
   too_far
 }
 
-// Returns the moves of a winning finish that passes above car `least_car` or a later one.
-fn finish(edit railway: Railway, least_car: Int) -> List<Move>? {
-  claim railway == old railway
-  claim (result is not none) == can_win(railway.valley, railway.pieces, least_car)
-  claim if result is some(moves) {
+// Returns the moves of a winning finish that passes above car `least_car` or a later one. If the
+// work runs out, it fails, and leaves the railway with the track that it was trying.
+fn finish(edit railway: Railway, least_car: Int, edit work: Work) -> List<Move>? {
+  claim if succeeds { railway == old railway }
+  claim if succeeds {
+    (result is not none) == can_win(railway.valley, railway.pieces, least_car)
+  }
+
+  claim if succeeds and result is some(moves) {
     if moves.first() is some(move) {
       leads_to_win(railway, move, least_car)
     } else {
@@ -70,10 +88,16 @@ fn finish(edit railway: Railway, least_car: Int) -> List<Move>? {
   }
 
   if railway.reaches_summit() {
+    work.spend(railway.pieces.size, railway)
     return if train.run(railway).verdict is :won(_, car) and car >= least_car { [] } else { none }
   }
 
+  // Laying the last piece and counting the stock take about as long as five tries.
+  work.spend(5, railway)
   if is_out_of_reach(railway) { return none }
+
+  // There are three moves on the ground, and a bridge and a tunnel at each slope.
+  work.spend(3 + 2 * (2 * railway.valley.max_grade + 1), railway)
   moves_that_fit = railway.legal_moves()
   for at, move in moves_that_fit {
     invariant railway == old railway
@@ -83,7 +107,7 @@ fn finish(edit railway: Railway, least_car: Int) -> List<Move>? {
 
     railway.lay(move) catch _ { panic("a legal move can be laid") }
     proof one_piece_for_a_move(old railway, move, railway.end())
-    rest = finish(edit railway, least_car)
+    rest = finish(edit railway, least_car, edit work)
     railway.take_up(1)
     if rest is some(moves) { return [move] + moves }
   }
@@ -93,9 +117,11 @@ fn finish(edit railway: Railway, least_car: Int) -> List<Move>? {
 }
 
 // Advises a perfect line if one can still be had from here, and otherwise any that wins.
-pub fn advise(railway: Railway) -> Advice {
+pub fn advise(railway: Railway, steps: Size = work_limit) -> Advice {
   claim (result is :already_won) == wins(railway, 1)
-  claim (result is :impossible) == not can_win(railway.valley, [], 1)
+  claim if result is not :unsettled {
+    (result is :impossible) == not can_win(railway.valley, [], 1)
+  }
 
   // The piece that it names is legal, and keeps a win in reach, and a perfect line if one is.
   claim if result is :lay(move) { leads_to_win(railway, move, 1) }
@@ -112,10 +138,18 @@ pub fn advise(railway: Railway) -> Advice {
       }
   }
 
-  var trial = copy railway
-  best = finish(edit trial, railway.valley.cars) else finish(edit trial, 1)
+  if train.run(railway).verdict is :won(_, _) { return :already_won }
+
+  // One search that's left open leaves the whole hint open, since each relies on those before it.
+  var trial = copy railway, work = Work { steps_left: steps }
+  best = {
+    finish(edit trial, railway.valley.cars, edit work) else finish(edit trial, 1, edit work)
+  } catch OutOfWork(_) {
+    return :unsettled
+  }
+
   if best is some(moves) {
-    return if moves.first() is some(move) { :lay(move) } else { :already_won }
+    return :lay(moves.first() else panic("the line doesn't win yet"))
   }
 
   for count in 1..=railway.pieces.size {
@@ -125,7 +159,8 @@ pub fn advise(railway: Railway) -> Advice {
     }
 
     trial.take_up(1)
-    if finish(edit trial, 1) is not none { return :take_up(count) }
+    rest = finish(edit trial, 1, edit work) catch OutOfWork(_) { return :unsettled }
+    if rest is not none { return :take_up(count) }
   }
 
   :impossible

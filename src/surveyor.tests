@@ -2,7 +2,7 @@ import random
 import ./atlas
 import ./command
 import ./model
-import ./samples { built, valley_of }
+import ./samples { built, plain, valley_of }
 import ./valley { Stock }
 
 test "following the advice lays a perfect line in every valley" {
@@ -45,6 +45,7 @@ fn expect_sound_advice(valley: Valley, moves: [Move]) {
       expect model.can_win(valley, line[..line.size - count])
     }
     :impossible => expect not model.can_win(valley, [])
+    :unsettled => panic("a small valley is always settled")
   }
 }
 
@@ -93,4 +94,45 @@ test "the advice agrees with a search of every line" (seed: u32) {
   }
 
   expect_sound_advice(valley, moves)
+}
+
+// No line passes above a car that the train doesn't have, so this search tries them all.
+fn steps_to_try_all(take railway: Railway) -> Int {
+  var trial = railway, work = Work { steps_left: work_limit }
+  expect finish(edit trial, trial.valley.cars + 1, edit work) is none
+  work_limit - work.steps_left
+}
+
+// A hint makes two searches, and one more for each piece that it takes up. At most two of them
+// start at the station, and the rest stay among the lines that have the same first piece.
+test "a built-in valley has so few lines that no hint can run out of work" {
+  valley = atlas.valleys[each(0..atlas.valleys.size)]
+  from_station = steps_to_try_all(Railway.new(valley))
+  searches = 2 + Kind.all.sum(kind => valley.stock.of_kind(kind))
+  for first in Railway.new(valley).legal_moves() {
+    expect 2 * from_station + searches * steps_to_try_all(built(valley, [first])) <= work_limit
+  }
+}
+
+// The lines need a perfect search, then an ordinary one, and then one for each piece taken up.
+test "with too little work the surveyor can't tell, and never says something else" {
+  (at, typed) = each((0, ""), (0, "s s l l s l"), (3, "s"), (3, "l"), (3, "l l"))
+  :lay(moves) = command.parse(typed) else panic("a line is a list of pieces")
+  railway = built(atlas.valleys[at], moves)
+  expect advise(railway, 0) == :unsettled
+
+  var steps = 100
+  while advise(railway, steps) == :unsettled { steps += steps / 4 }
+  expect advise(railway, steps) == advise(railway)
+}
+
+test "an ordinary win isn't offered while a perfect line is still in doubt" {
+  // No loop has an odd length, but the surveyor can only learn that by trying them all.
+  valley = Valley { ..plain(), cars: 5, summit: Square { column: 1, row: 3 } }
+  var railway = built(valley, [:straight, :straight, :left, :left, :left, :bridge(2)])
+  expect advise(railway, 100_000) == :unsettled
+
+  // A line that wins needs no search.
+  railway.lay(:straight)
+  expect advise(railway, 0) == :already_won
 }

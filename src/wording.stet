@@ -86,6 +86,7 @@ pub fn hint(advice: Advice) -> Text {
     :lay(move) => "The surveyor would lay: {command.spell(move)}"
     :take_up(count) => "The surveyor sees no way to win from here. Try: undo {count}"
     :impossible => "The surveyor finds that this valley can't be won."
+    :unsettled => "The surveyor can't tell from here."
   }
 }
 

@@ -31,3 +31,5 @@ test "the briefing gives the numbers that the rules use" (
     own tail, it needs a loop of at most {cars} pieces.
     """
 }
+
+expect hint(:unsettled) == "The surveyor can't tell from here."
