@@ -294,3 +294,43 @@ fn Railway.allows(self, move: Move) -> Bool {
   _ = @survey(move) catch _ { return false }
   true
 }
+
+// The moves ask for the line's pieces, one for one.
+pub spec fn is_laid_by(line: Railway, moves: [Move]) -> Bool {
+  line.pieces.size == moves.size and every at, piece in line.pieces {
+    is_meant_by(moves[at], piece_before(line.valley, line.pieces, at), piece)
+  }
+}
+
+// Pieces are numbered from 1.
+pub data RefusedPiece { number: Int, reason: Refusal }
+
+// Lays a whole line from the station, or fails at the first piece that's refused.
+pub fn replay(valley: Valley, moves: [Move]) -> Railway {
+  claim if succeeds { result.valley == valley and is_laid_by(result, moves) }
+
+  var line = Railway.new(valley)
+  for at, move in moves {
+    invariant line.valley == valley and is_laid_by(line, moves[..at])
+
+    line.lay(move) catch reason { fail RefusedPiece { number: at + 1, reason } }
+  }
+
+  line
+}
+
+fn move_between(before: Piece, piece: Piece) -> Move {
+  match piece.kind {
+    :straight => :straight
+    :curve => if piece.leaves == piece.enters.left() { :left } else { :right }
+    :bridge => :bridge(Rise(piece.height - before.height))
+    :tunnel => :tunnel(Rise(piece.height - before.height))
+  }
+}
+
+// What to type to lay this line again.
+pub fn Railway.moves(self) -> List<Move> {
+  claim is_laid_by(self, result)
+
+  List.filled_by(@pieces.size, at => move_between(@pieces.get(at - 1) else @start(), @pieces[at]))
+}

@@ -71,3 +71,19 @@ test "the stock runs out, and what's taken up goes back to it" {
   expect Kind.all.map(kind => railway.in_stock(kind)) == [0, 1, 1, 0]
   expect railway.legal_moves() == [:left, :right, :bridge(2), :bridge(1)]
 }
+
+test "a line gives back the moves that laid it" (tried: List<Move>) {
+  var railway = Railway.new(Valley { ..plain(), max_grade: 9 }), laid = List<Move>()
+  for move in tried {
+    railway.lay(move) catch _ { continue }
+    laid.push(move)
+  }
+
+  expect railway.moves() == laid
+  expect replay(railway.valley, laid) == railway
+}
+
+expect replay(plain(), circle + [:straight, :bridge(9)]) fails RefusedPiece {
+  number: 6,
+  reason: :too_close(0),
+}

@@ -1,4 +1,5 @@
 // Valleys and track that the tests share.
+import ./command
 import ./grid { Square }
 import ./railway { Move, Railway }
 import ./valley { Ground, HeightMap, Stock, Valley }
@@ -28,4 +29,9 @@ pub fn built(take valley: Valley, moves: [Move]) -> Railway {
   var railway = Railway.new(valley)
   for move in moves { railway.lay(move) }
   railway
+}
+
+pub fn moves_of(typed: Str) -> List<Move> {
+  :lay(moves) = command.parse(typed) else panic("a line is a list of pieces")
+  moves
 }

@@ -4,6 +4,7 @@ part proofs/surveyor
 
 import ./grid { Square, is_left_turn }
 import ./railway { Move, Piece, Railway, Rise, can_lay }
+import ./solution { Solution }
 import ./train { wins }
 import ./valley { Kind, Valley }
 
@@ -117,7 +118,7 @@ fn finish(edit railway: Railway, least_car: Int, edit work: Work) -> List<Move>?
 }
 
 // Advises a perfect line if one can still be had from here, and otherwise any that wins.
-pub fn advise(railway: Railway, steps: Size = work_limit) -> Advice {
+pub fn advise(railway: Railway, solution: Solution? = none, steps: Size = work_limit) -> Advice {
   claim (result is :already_won) == wins(railway, 1)
   claim if result is not :unsettled {
     (result is :impossible) == not can_win(railway.valley, [], 1)
@@ -127,6 +128,11 @@ pub fn advise(railway: Railway, steps: Size = work_limit) -> Advice {
   claim if result is :lay(move) { leads_to_win(railway, move, 1) }
   claim if result is :lay(move) and can_win(railway.valley, railway.pieces, railway.valley.cars) {
     leads_to_win(railway, move, railway.valley.cars)
+  }
+
+  // While the track follows a solution, the hint is its next piece, however little work is allowed.
+  claim if solution is some(known) and goes_beyond(known.line, railway) {
+    result is :lay(move) and can_lay(railway, move, known.line.pieces[railway.pieces.size])
   }
 
   // Taking up that many pieces is enough for a win, and no fewer would do.
@@ -139,6 +145,9 @@ pub fn advise(railway: Railway, steps: Size = work_limit) -> Advice {
   }
 
   if train.run(railway).verdict is :won(_, _) { return :already_won }
+  if solution is some(known) and known.is_followed_by(railway) {
+    return :lay(known.line.moves()[railway.pieces.size])
+  }
 
   // One search that's left open leaves the whole hint open, since each relies on those before it.
   var trial = copy railway, work = Work { steps_left: steps }
@@ -159,6 +168,7 @@ pub fn advise(railway: Railway, steps: Size = work_limit) -> Advice {
     }
 
     trial.take_up(1)
+    if solution is some(known) and known.is_followed_by(trial) { return :take_up(count) }
     rest = finish(edit trial, 1, edit work) catch OutOfWork(_) { return :unsettled }
     if rest is not none { return :take_up(count) }
   }

@@ -2,7 +2,7 @@ import random
 import ./atlas
 import ./command
 import ./model
-import ./samples { built, plain, valley_of }
+import ./samples { built, moves_of, plain, valley_of }
 import ./valley { Stock }
 
 test "following the advice lays a perfect line in every valley" {
@@ -30,9 +30,9 @@ test "track is taken up until any win can be had, even if it isn't perfect" {
 }
 
 // The model searches with its own rules and its own list of moves.
-fn expect_sound_advice(valley: Valley, moves: [Move]) {
+fn expect_sound_advice(valley: Valley, moves: [Move], solution: Solution?) {
   line = model.line_of(valley, moves.map(move => command.spell(move)).join(" "))
-  match advise(built(valley, moves)) {
+  match advise(built(valley, moves), solution) {
     :already_won => expect model.winning_car(valley, line) > 0
     :lay(move) => {
       choice = model.choice_of(command.spell(move))
@@ -93,7 +93,8 @@ test "the advice agrees with a search of every line" (seed: u32) {
     moves.push(move)
   }
 
-  expect_sound_advice(valley, moves)
+  expect_sound_advice(valley, moves, none)
+  if Solution.of(valley, first_line) is some(known) { expect_sound_advice(valley, moves, known) }
 }
 
 // No line passes above a car that the train doesn't have, so this search tries them all.
@@ -117,22 +118,42 @@ test "a built-in valley has so few lines that no hint can run out of work" {
 // The lines need a perfect search, then an ordinary one, and then one for each piece taken up.
 test "with too little work the surveyor can't tell, and never says something else" {
   (at, typed) = each((0, ""), (0, "s s l l s l"), (3, "s"), (3, "l"), (3, "l l"))
-  :lay(moves) = command.parse(typed) else panic("a line is a list of pieces")
-  railway = built(atlas.valleys[at], moves)
-  expect advise(railway, 0) == :unsettled
+  railway = built(atlas.valleys[at], moves_of(typed))
+  expect advise(railway, steps: 0) == :unsettled
 
   var steps = 100
-  while advise(railway, steps) == :unsettled { steps += steps / 4 }
-  expect advise(railway, steps) == advise(railway)
+  while advise(railway, steps: steps) == :unsettled { steps += steps / 4 }
+  expect advise(railway, steps: steps) == advise(railway)
 }
 
 test "an ordinary win isn't offered while a perfect line is still in doubt" {
   // No loop has an odd length, but the surveyor can only learn that by trying them all.
   valley = Valley { ..plain(), cars: 5, summit: Square { column: 1, row: 3 } }
   var railway = built(valley, [:straight, :straight, :left, :left, :left, :bridge(2)])
-  expect advise(railway, 100_000) == :unsettled
+  expect advise(railway, steps: 100_000) == :unsettled
 
   // A line that wins needs no search.
   railway.lay(:straight)
-  expect advise(railway, 0) == :already_won
+  expect advise(railway, steps: 0) == :already_won
+}
+
+test "while the track follows a solution, the hint is its next piece, with no search" {
+  moves = moves_of("s t-2 l l l s s l s s l")
+  solution = Solution.of(plain(), moves) else panic("the line is perfect")
+  laid = each(0..=moves.size)
+  expect advise(built(plain(), moves[..laid]), solution, steps: 0)
+    == if moves.get(laid) is some(next) { Advice.lay(next) } else { Advice.already_won }
+}
+
+test "off a solution the surveyor searches, until taking up brings the track back to it" {
+  valley = atlas.valleys[0]
+  solution = Solution.of(valley, first_line)
+  wrong_turn = built(valley, moves_of("s s s"))
+  expect advise(wrong_turn, solution, steps: 0) == :unsettled
+
+  // That's enough work to rule out the wrong turn, but not to find a win without the solution.
+  var steps = 100
+  while advise(wrong_turn, solution, steps) == :unsettled { steps += 100 }
+  expect advise(wrong_turn, solution, steps) == :take_up(1)
+  expect advise(wrong_turn, none, steps) == :unsettled
 }
