@@ -44,6 +44,18 @@ fn parse_move(word: Str) -> Move {
   move
 }
 
+pub fn parse_moves(line: Str) -> List<Move> {
+  lowered = line.lower_ascii()
+  lowered.words().map(word => parse_move(word))
+}
+
+// Returns the first word of a line, in lower case, and the rest, trimmed and in the case typed.
+pub fn cut_keyword(line: Str) -> (Text, Str) {
+  trimmed = line.trim()
+  word = trimmed.words().first() else ""
+  (word.lower_ascii(), trimmed[word.size..].trim())
+}
+
 // A blank line lays no pieces.
 pub fn parse(line: Str) -> Command {
   lowered = line.lower_ascii()
@@ -62,7 +74,7 @@ pub fn parse(line: Str) -> Command {
     ["next"] => :next
     ["help" | "?"] => :help
     ["quit" | "q" | "exit"] => :quit
-    else => :lay(words.map(word => parse_move(word)))
+    else => :lay(parse_moves(line))
   }
 }
 

@@ -32,6 +32,24 @@ pub fn built(take valley: Valley, moves: [Move]) -> Railway {
 }
 
 pub fn moves_of(typed: Str) -> List<Move> {
-  :lay(moves) = command.parse(typed) else panic("a line is a list of pieces")
-  moves
+  command.parse_moves(typed) catch _ { panic("a line is a list of pieces") }
 }
+
+// The ticket's valleys, as a file has them, down to the ground.
+pub const goat_pass = """
+  valley Goat Pass
+  story Mind the goats.
+  grade 1
+  clearance 3
+  cars 4
+  stock 4 5 1 0
+  station 2 0
+  summit D2
+  ground 1 2 2 5
+  ground 0 0 1 5
+  ground 1 3 3 4
+  ground 1 4 3 5
+
+  """
+
+pub const goat_line = "s s l l l b+1 l s l s"
