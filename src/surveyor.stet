@@ -38,7 +38,7 @@ spec fn goes_beyond(line: Railway, railway: Railway) -> Bool {
 }
 
 // This ranges over all the lines that Railway's claims allow, whether or not a search finds them.
-spec fn can_win(valley: Valley, laid: [Piece], least_car: Int) -> Bool {
+pub spec fn can_win(valley: Valley, laid: [Piece], least_car: Int) -> Bool {
   any line: Railway { continues(line, valley, laid) and wins(line, least_car) }
 }
 
@@ -115,6 +115,15 @@ fn finish(edit railway: Railway, least_car: Int, edit work: Work) -> List<Move>?
 
   proof win_has_a_next_move(railway, least_car)
   none
+}
+
+// Returns none if the work runs out first.
+pub fn has_perfect_line(valley: Valley, steps: Size = work_limit) -> Bool? {
+  claim if result is some(answer) { answer == can_win(valley, [], valley.cars) }
+
+  var trial = Railway.new(valley), work = Work { steps_left: steps }
+  moves = finish(edit trial, valley.cars, edit work) catch OutOfWork(_) { return none }
+  moves is not none
 }
 
 // Advises a perfect line if one can still be had from here, and otherwise any that wins.

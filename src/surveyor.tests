@@ -93,6 +93,7 @@ test "the advice agrees with a search of every line" (seed: u32) {
     moves.push(move)
   }
 
+  expect has_perfect_line(valley) == model.can_win(valley, [], valley.cars)
   expect_sound_advice(valley, moves, none)
   if Solution.of(valley, first_line) is some(known) { expect_sound_advice(valley, moves, known) }
 }
