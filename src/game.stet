@@ -3,6 +3,7 @@ import ./command { Command }
 import ./logbook
 import ./plan
 import ./profile
+import ./puzzle { Puzzle }
 import ./railway { Move, Railway, is_legal, is_meant_by, piece_before }
 import ./surveyor
 import ./train { wins }
@@ -10,23 +11,27 @@ import ./valley { Valley }
 import ./wording
 
 // Each valley keeps its track while the player is in another.
-pub type Game { railways: List<Railway>, current: Size } where current < railways.size
+pub type Game { puzzles: List<Puzzle>, current: Size } where current < puzzles.size
 
 pub fn Game.new(valleys: [Valley]) -> Game {
   require not valleys.is_empty()
-  claim result.railways.size == valleys.size
-  claim every at, railway in result.railways {
-    railway.valley == valleys[at] and railway.pieces.is_empty()
+  claim result.puzzles.size == valleys.size
+  claim every at, puzzle in result.puzzles {
+    puzzle.railway.valley == valleys[at]
+      and puzzle.railway.pieces.is_empty()
+      and puzzle.solution is none
   }
 
-  Game { railways: valleys.map(valley => Railway.new(valley)), current: 0 }
+  Game { puzzles: valleys.map(valley => Puzzle { railway: Railway.new(valley) }), current: 0 }
 }
 
-// No valley's rules have changed, and nor has the track in any but the one that was being played.
+// No valley's rules or solution have changed, and nor has the track in any but the one that was
+// being played.
 spec fn keeps_the_rest(before: Game, after: Game) -> Bool {
-  after.railways.size == before.railways.size and every at, railway in before.railways {
-    after.railways[at].valley == railway.valley
-      and (at == before.current or after.railways[at].pieces == railway.pieces)
+  after.puzzles.size == before.puzzles.size and every at, puzzle in before.puzzles {
+    after.puzzles[at].railway.valley == puzzle.railway.valley
+      and after.puzzles[at].solution == puzzle.solution
+      and (at == before.current or after.puzzles[at].railway.pieces == puzzle.railway.pieces)
   }
 }
 
@@ -65,13 +70,13 @@ spec fn has_obeyed(before: Railway, after: Railway, wanted: Command) -> Bool {
 // The player changes valley only by asking for one that exists.
 spec fn valley_after(game: Game, wanted: Command) -> Int {
   match wanted {
-    :valley(number) if 1 <= number <= game.railways.size => number - 1
-    :next if game.current + 1 < game.railways.size => game.current + 1
+    :valley(number) if 1 <= number <= game.puzzles.size => number - 1
+    :next if game.current + 1 < game.puzzles.size => game.current + 1
     else => game.current
   }
 }
 
-fn Game.railway(self) -> read Railway { @railways[@current] }
+fn Game.railway(self) -> read Railway { @puzzles[@current].railway }
 
 fn Game.view(self) -> Text { "{plan.draw(@railway())}\n\n{wording.status(@railway())}" }
 
@@ -104,11 +109,11 @@ fn standing(railway: Railway) -> Standing {
 }
 
 fn Game.farewell(self) -> Text {
-  if @railways.all(railway => standing(railway) != :unsolved) {
+  if @puzzles.all(puzzle => standing(puzzle.railway) != :unsolved) {
     return "Every valley has its railway. Well done!"
   }
 
-  if @current + 1 < @railways.size { return "Type next for the next valley." }
+  if @current + 1 < @puzzles.size { return "Type next for the next valley." }
   "Type valleys to see which are left."
 }
 
@@ -125,7 +130,7 @@ fn Game.lay(edit self, moves: [Move]) -> Text {
   for laid, move in moves {
     invariant has_added((old self).railway(), @railway(), moves[..laid])
 
-    @railways[@current].lay(move) catch reason {
+    @puzzles[@current].railway.lay(move) catch reason {
       refusal = "Can't lay {command.spell(move)}: {wording.refusal(reason, @railway().valley)}."
       if laid == 0 { return refusal }
       return "{@progress()}\n\nLaid {laid} of {wording.pieces(moves.size)}. {refusal}"
@@ -143,13 +148,13 @@ fn Game.take_up(edit self, wanted: Int) -> Text {
   count = min(wanted, @railway().pieces.size)
   if count == 0 { return "There's no track to take up." }
 
-  @railways[@current].take_up(count)
+  @puzzles[@current].railway.take_up(count)
   "Took up {wording.pieces(count)}.\n\n{@view()}"
 }
 
 fn Game.go_to(edit self, number: Int) -> Text {
-  if not (1 <= number <= @railways.size) {
-    return "There's no valley {number}. The last is {@railways.size}."
+  if not (1 <= number <= @puzzles.size) {
+    return "There's no valley {number}. The last is {@puzzles.size}."
   }
 
   @current = number - 1
@@ -164,7 +169,8 @@ table badge(standing: Standing) -> Str {
 
 fn Game.valley_list(self) -> Text {
   var lines = List<Text>()
-  for at, railway in @railways {
+  for at, puzzle in @puzzles {
+    railway = puzzle.railway
     marker = if at == @current { ">" } else { " " }
     lines.push("{marker} {at + 1}. {railway.valley.name}{badge(standing(railway))}")
   }
@@ -177,7 +183,7 @@ pub fn Game.answer(edit self, line: Str) -> Text? {
   claim keeps_the_rest(old self, self)
   claim if command.parse(line) fails _ { self == old self and result is not none }
   claim if command.parse(line) returns wanted {
-    has_obeyed((old @railways)[old @current], @railways[old @current], wanted)
+    has_obeyed((old @puzzles)[old @current].railway, @puzzles[old @current].railway, wanted)
       and @current == valley_after(old self, wanted)
       and (result is none) == (wanted is :quit)
   }
@@ -190,7 +196,7 @@ pub fn Game.answer(edit self, line: Str) -> Text? {
     :plan => @opening()
     :profile => profile.draw(@railway())
     :run => @inspection()
-    :hint => wording.hint(surveyor.advise(@railway()))
+    :hint => wording.hint(surveyor.advise(@railway(), @puzzles[@current].solution))
     :valley(number) => @go_to(number)
     :valleys => @valley_list()
     :next => @go_to(@current + 2)
