@@ -13,10 +13,16 @@ pub type Command =
   | valley(Int)
   | valleys
   | next
+  | load(file: Text)
   | help
   | quit
 
-pub type Typo = unknown(word: Text) | bad_rise(word: Text) | rise_on_ground(word: Text) | bad_count
+pub type Typo =
+  | unknown(word: Text)
+  | bad_rise(word: Text)
+  | rise_on_ground(word: Text)
+  | bad_count
+  | no_file(command: Text)
 
 // A sign alone means one, and no sign means level.
 fn parse_rise(text: Str) -> Rise? {
@@ -72,6 +78,8 @@ pub fn parse(line: Str) -> Command {
     ["valley", number] => :valley(number.to_int() else fail Typo.unknown(number))
     ["valleys" | "valley"] => :valleys
     ["next"] => :next
+    ["load"] => fail Typo.no_file(words[0])
+    ["load", ..] => :load(cut_keyword(line).1)
     ["help" | "?"] => :help
     ["quit" | "q" | "exit"] => :quit
     else => :lay(parse_moves(line))

@@ -4,6 +4,9 @@ expect parse("b+ bridge-2 t- tunnel2") == :lay([:bridge(1), :bridge(-2), :tunnel
 expect parse("") == :lay([])
 expect parse("undo") == :undo(1) and parse("u 3") == :undo(3)
 expect parse("valley 2") == :valley(2) and parse("valley") == :valleys
+expect parse(" LOAD \t My  Goats.txt ") == :load("My  Goats.txt")
+expect parse("load ") fails :no_file("load")
+expect parse("loadx") fails :unknown("loadx")
 
 test "a short or other name means the same as the one in the help" {
   (other, name) =

@@ -1,13 +1,16 @@
 // A sitting at the game: it takes the player's lines, and returns what to print.
+import io
 import ./command { Command }
+import ./disk
 import ./logbook
 import ./plan
 import ./profile
-import ./puzzle { Puzzle }
+import ./puzzle { FaultyValley, Puzzle, TooManyValleys, max_valleys, vet }
 import ./railway { Move, Railway, is_legal, is_meant_by, piece_before }
 import ./surveyor
 import ./train { wins }
 import ./valley { Valley }
+import ./valley_file { Entry, Malformed }
 import ./wording
 
 // Each valley keeps its track while the player is in another.
@@ -178,15 +181,77 @@ fn Game.valley_list(self) -> Text {
   lines.join("\n")
 }
 
+fn Game.position_of(self, name: Str) -> Size? {
+  @puzzles.find_where(puzzle => puzzle.railway.valley.name == name)
+}
+
+// Lists a puzzle under the number that its name has, or else last, and returns its position.
+fn Game.place(edit self, take puzzle: Puzzle, has_track_line: Bool) -> Size {
+  at = @position_of(puzzle.railway.valley.name) else {
+    @puzzles.push(puzzle)
+    return @puzzles.size - 1
+  }
+
+  edit listed = @puzzles[at]
+  listed.solution = puzzle.solution
+  if has_track_line or listed.railway.valley != puzzle.railway.valley {
+    listed.railway = puzzle.railway
+  }
+
+  at
+}
+
+// Lists a file's valleys, and moves to the first of them that's unsolved, or else to the first.
+fn Game.add(edit self, entries: [Entry]) {
+  require not entries.is_empty()
+  claim if fails { self == old self }
+
+  count = @puzzles.size + entries.count(entry => @position_of(entry.valley.name) is none)
+  if count > max_valleys { fail TooManyValleys { count } }
+
+  // Every valley is checked before any is listed.
+  var vetted = List<Puzzle>()
+  for entry in entries {
+    vetted.push(vet(entry) catch fault { fail FaultyValley { valley: entry.valley, fault } })
+  }
+
+  var positions = List<Size>()
+  for at, puzzle in vetted {
+    positions.push(@place(puzzle, entries[at].track is not none))
+  }
+
+  @current =
+    positions.first_where(at => standing(@puzzles[at].railway) == :unsolved) else positions[0]
+}
+
+fn Game.load(edit self, file: Str) -> Text {
+  name = wording.file_name(file)
+  {
+    entries = valley_file.parse(disk.read(file))
+    @add(entries)
+    "Loaded {wording.valleys(entries.size)} from {name}.\n\n{@opening()}"
+  } catch refusal {
+    why: Text = match refusal {
+      io.Error(error) => wording.file_trouble(error.reason)
+      Malformed(mistake) => wording.malformed(mistake)
+      TooManyValleys(excess) => wording.too_many(excess)
+      FaultyValley(found) => wording.faulty(found)
+    }
+
+    "Can't load {name}: {why}."
+  }
+}
+
 // Returns none when the player quits.
 pub fn Game.answer(edit self, line: Str) -> Text? {
-  claim keeps_the_rest(old self, self)
   claim if command.parse(line) fails _ { self == old self and result is not none }
-  claim if command.parse(line) returns wanted {
-    has_obeyed((old @puzzles)[old @current].railway, @puzzles[old @current].railway, wanted)
+  claim if command.parse(line) returns wanted and wanted is not :load(_) {
+    keeps_the_rest(old self, self)
+      and has_obeyed((old @puzzles)[old @current].railway, @puzzles[old @current].railway, wanted)
       and @current == valley_after(old self, wanted)
-      and (result is none) == (wanted is :quit)
   }
+
+  claim if command.parse(line) returns wanted { (result is none) == (wanted is :quit) }
 
   wanted = command.parse(line) catch mistake { return wording.typo(mistake) }
   match wanted {
@@ -200,6 +265,7 @@ pub fn Game.answer(edit self, line: Str) -> Text? {
     :valley(number) => @go_to(number)
     :valleys => @valley_list()
     :next => @go_to(@current + 2)
+    :load(file) => @load(file)
     :help => wording.help
     :quit => none
   }

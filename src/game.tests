@@ -138,3 +138,13 @@ test "help names every command" {
   expect after(["help"]).contains("\n  {word} ")
   expect command.parse(word) succeeds
 }
+
+test "help explains files, with a valley that loads" {
+  help = after(["help"])
+  expect help.contains("\n  load FILE ")
+
+  // The remarks beside the sample are two spaces or more away from it.
+  sample = help.cut_text("in this order:\n").1 else ""
+  lines = sample.lines().map(line => line.trim().cut_text("  ").0)
+  expect vet(valley_file.parse(lines.join("\n"))[0]) succeeds
+}

@@ -79,3 +79,9 @@ pub fn vet(entry: Entry, steps: Size = surveyor.work_limit) -> Puzzle {
   railway = replay(valley, entry.track else []) catch piece { fail Fault.bad_track(piece) }
   Puzzle { railway, solution }
 }
+
+pub data FaultyValley { valley: Valley, fault: Fault }
+
+pub const max_valleys = 99
+
+pub data TooManyValleys { count: Int }

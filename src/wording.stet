@@ -1,9 +1,12 @@
 // What the game says about a valley, its track and the player's mistakes.
 import printf
+import system { FsError }
 import ./command { Typo }
+import ./puzzle { FaultyValley, TooManyValleys, max_valleys }
 import ./railway { Railway, Refusal }
 import ./surveyor { Advice }
 import ./valley { Kind, Valley }
+import ./valley_file { Malformed }
 
 pub const help = """
   Lay pieces one after another, as many to a line as you like: s s l b+1
@@ -21,13 +24,31 @@ pub const help = """
     run        show both, and run the train
     hint       ask the surveyor what to do next
     valleys    list the valleys. Go to one with: valley N, or next
+    load FILE  add the valleys in a file, with their track
     quit       stop playing
 
   On the plan, an empty square shows the height of its ground. The height of
   track is written above it, to the right. ═══ is a bridge, and ┄┄┄ a tunnel.
+
+  A file has one or more valleys, each with these lines, in this order:
+    valley Goat Pass
+    story Mind the goats.
+    grade 1
+    clearance 3
+    cars 4
+    stock 4 5 1 0                   straights, curves, bridges, tunnels
+    station 2 0                     row, height
+    summit D2
+    ground 1 2 2 5                  a line for each row, north first
+    ground 0 0 1 5
+    ground 1 3 3 4
+    solution s s l l l b+1 l s l s  optional: a perfect line
+    track s s                       optional: the pieces laid so far
   """
 
 pub fn pieces(count: Int) -> Text { count.with_noun("piece", "pieces") }
+
+pub fn valleys(count: Int) -> Text { count.with_noun("valley", "valleys") }
 
 pub fn briefing(number: Int, valley: Valley) -> Text {
   summit = "{valley.summit.name()}, at height {valley.summit_height()}"
@@ -98,5 +119,42 @@ pub fn typo(mistake: Typo) -> Text {
     :bad_rise(word) => "I can't read the slope in {quoted(word)}. Use one digit, as in b+1 or t-2."
     :rise_on_ground(word) => "{quoted(word)} can't have a slope: it follows the ground."
     :bad_count => "Say how many pieces to take up, as in: undo 3"
+    :no_file(word) => "Say which file, as in: {word} valleys.txt"
   }
+}
+
+pub fn file_name(file: Str) -> Text { printf.replace_control_chars(file) }
+
+pub table file_trouble(reason: FsError) -> Str {
+  :missing or :not_folder => "there's no such file or folder"
+  :denied or :read_only   => "permission is denied"
+  :is_folder              => "it's a folder"
+  :not_file               => "it isn't an ordinary file"
+  :invalid                => "that isn't a name that a file can have"
+  :too_large              => "it's larger than 2 MB"
+  :full                   => "the disk is full"
+  :busy or :changed       => "another program is using it"
+  else                    => "the system reported an error"
+}
+
+pub fn malformed(mistake: Malformed) -> Text {
+  "line {mistake.line_number}: expected {mistake.expected}"
+}
+
+pub fn too_many(excess: TooManyValleys) -> Text {
+  "the game would have {valleys(excess.count)}, and the limit is {max_valleys}"
+}
+
+pub fn faulty(found: FaultyValley) -> Text {
+  why: Text = match found.fault {
+    :differs_from_built_in => "differs from the built-in valley"
+    :head_on => "can be climbed head on"
+    :bad_solution => "has a solution that isn't a perfect line"
+    :no_perfect_line => "has no perfect line"
+    :needs_solution => "needs a solution: the surveyor can't tell"
+    :bad_track(piece) =>
+      "has track that fails at piece {piece.number}: {refusal(piece.reason, found.valley)}"
+  }
+
+  "{found.valley.name} {why}"
 }
