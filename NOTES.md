@@ -30,6 +30,7 @@
 - When track passes over or under the summit, the plan marks it with ▲ above and to the left, or on the track's own row if a crossing's heights are in the way.
 - The plan's squares widen if a crossing's heights need more than five characters. No valley in the atlas has such a crossing.
 - All valleys are open from the start. Each keeps its track during a sitting, and counts as solved for as long as that track wins. Nothing is saved or loaded unless I ask, and `save` replaces a file without asking.
+- If a disk fails just after a save has replaced the file, and the new file reads back whole, the game says that it's saved. A power cut could then still bring back the old one.
 - In a file, keywords and the summit's letter ignore case, and names don't. Spaces around a line, CR LF and a byte-order mark are ignored. Numbers are plain digits, and a character is a Unicode code point.
 - A station or a summit that's off the ground is a mistake of form on its own line, and so is a repeated name. A file that ends too soon is refused at the line after its last.
 - A load that would make more than 99 valleys is refused after its form is checked, and before its valleys are.

@@ -14,6 +14,7 @@ pub type Command =
   | valleys
   | next
   | load(file: Text)
+  | save(file: Text)
   | help
   | quit
 
@@ -78,8 +79,9 @@ pub fn parse(line: Str) -> Command {
     ["valley", number] => :valley(number.to_int() else fail Typo.unknown(number))
     ["valleys" | "valley"] => :valleys
     ["next"] => :next
-    ["load"] => fail Typo.no_file(words[0])
+    ["load" | "save"] => fail Typo.no_file(words[0])
     ["load", ..] => :load(cut_keyword(line).1)
+    ["save", ..] => :save(cut_keyword(line).1)
     ["help" | "?"] => :help
     ["quit" | "q" | "exit"] => :quit
     else => :lay(parse_moves(line))

@@ -242,6 +242,15 @@ fn Game.load(edit self, file: Str) -> Text {
   }
 }
 
+fn Game.save(self, file: Str) -> Text {
+  name = wording.file_name(file)
+  disk.save(file, valley_file.write(@puzzles.map(puzzle => puzzle.entry()))) catch error {
+    return "Can't save {name}: {wording.file_trouble(error.reason)}."
+  }
+
+  "Saved {wording.valleys(@puzzles.size)} to {name}."
+}
+
 // Returns none when the player quits.
 pub fn Game.answer(edit self, line: Str) -> Text? {
   claim if command.parse(line) fails _ { self == old self and result is not none }
@@ -266,6 +275,7 @@ pub fn Game.answer(edit self, line: Str) -> Text? {
     :valleys => @valley_list()
     :next => @go_to(@current + 2)
     :load(file) => @load(file)
+    :save(file) => @save(file)
     :help => wording.help
     :quit => none
   }

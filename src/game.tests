@@ -141,7 +141,7 @@ test "help names every command" {
 
 test "help explains files, with a valley that loads" {
   help = after(["help"])
-  expect help.contains("\n  load FILE ")
+  expect help.contains("\n  load FILE ") and help.contains("\n  save FILE ")
 
   // The remarks beside the sample are two spaces or more away from it.
   sample = help.cut_text("in this order:\n").1 else ""

@@ -43,6 +43,22 @@ pub spec fn has_track_of(railway: Railway, entry: Entry) -> Bool {
   if entry.track is some(moves) { is_laid_by(railway, moves) } else { railway.pieces.is_empty() }
 }
 
+// It always has a track, so that loading it also takes up any that was laid since.
+pub fn Puzzle.entry(self) -> Entry {
+  claim result.valley == @railway.valley
+  claim result.track is some(moves) and is_laid_by(@railway, moves)
+  claim (result.solution is none) == (@solution is none)
+  claim if @solution is some(known) and result.solution is some(moves) {
+    is_laid_by(known.line, moves)
+  }
+
+  Entry {
+    valley: @railway.valley,
+    solution: @solution.map(known => known.line.moves()),
+    track: @railway.moves(),
+  }
+}
+
 // The surveyor starts from the station, with work of its own for each valley. So its answer depends
 // on the valley alone, and one that has loaded once will load again when it's saved.
 pub fn vet(entry: Entry, steps: Size = surveyor.work_limit) -> Puzzle {

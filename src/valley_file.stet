@@ -198,3 +198,33 @@ pub fn parse(contents: [u8]) -> List<Entry> {
 
   entries
 }
+
+fn pieces_line(keyword: Keyword, moves: [Move]) -> Text {
+  keyword.name + moves.map(move => " {command.spell(move)}").join("")
+}
+
+fn Entry.text(self) -> Text {
+  valley = @valley
+  stock = valley.stock
+  var lines: List<Text> = [
+    "valley {valley.name}",
+    "story {valley.story}",
+    "grade {valley.max_grade}",
+    "clearance {valley.clearance}",
+    "cars {valley.cars}",
+    "stock {stock.straights} {stock.curves} {stock.bridges} {stock.tunnels}",
+    "station {valley.station_row + 1} {valley.station_height}",
+    "summit {valley.summit.name()}",
+  ]
+
+  for row in valley.ground {
+    lines.push("ground" + row.map(height => " {height}").join(""))
+  }
+
+  if @solution is some(moves) { lines.push(pieces_line(:solution, moves)) }
+  if @track is some(moves) { lines.push(pieces_line(:track, moves)) }
+  lines.join("\n") + "\n"
+}
+
+// A blank line goes between valleys.
+pub fn write(entries: [Entry]) -> Text { entries.map(entry => entry.text()).join("\n") }

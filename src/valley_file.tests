@@ -1,4 +1,4 @@
-import ./samples { goat_line, goat_pass, moves_of }
+import ./samples { goat_line, goat_pass, moves_of, old_quarry }
 
 fn goats() -> Valley {
   Valley {
@@ -122,4 +122,32 @@ test "the ground may have 26 columns and 99 rows" {
 
 test "any line is read or refused" (line: Text, at: u8) {
   _ = parse(with_line(Int(at) % 12 + 1, line)) catch _ {}
+}
+
+test "valleys are written as the ticket has them" {
+  first = "{goat_pass}solution {goat_line}\ntrack\n"
+  second = "{old_quarry}track s t+1 l b t-2\n"
+  expect write(parse(first + second)) == "{first}\n{second}"
+}
+
+// A generated valley is brought within the limits of a file, as every listed valley is.
+test "what's written reads back the same" (entry: Entry, words: Text) {
+  name = "#{words.char_list().first_items(198).map(char => "{char}").filter(char => not char.has_controls()).join("")}."
+  stock = entry.valley.stock
+  valley = Valley {
+    ..entry.valley,
+    name,
+    story: name,
+    clearance: min(entry.valley.clearance, 99),
+    cars: min(entry.valley.cars, 99),
+    stock: Stock {
+      straights: stock.straights % 100,
+      curves: stock.curves % 100,
+      bridges: stock.bridges % 100,
+      tunnels: stock.tunnels % 100,
+    },
+  }
+
+  entries = [Entry { ..entry, valley }, Entry { valley: goats() }]
+  expect parse(write(entries)) == entries
 }

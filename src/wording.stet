@@ -25,6 +25,7 @@ pub const help = """
     hint       ask the surveyor what to do next
     valleys    list the valleys. Go to one with: valley N, or next
     load FILE  add the valleys in a file, with their track
+    save FILE  write every valley and its track to a file, replacing what it held
     quit       stop playing
 
   On the plan, an empty square shows the height of its ground. The height of

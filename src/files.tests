@@ -1,7 +1,10 @@
-// Loads files into a game, on a fake disk.
+// Loads files into a game and saves it, on a fake disk.
+import io
 import system { FakeDisk }
 import ./atlas
+import ./command
 import ./game { Game }
+import ./railway { Move }
 import ./samples { goat_line, goat_pass, old_quarry }
 
 with Fs, Disk, FileInfo, FileControl = FakeDisk.new()
@@ -116,4 +119,73 @@ test "hints follow the solution that was loaded last" {
   expect ask(edit game, "hint") == "The surveyor would lay: r"
   _ = load(edit game, roomy)
   expect ask(edit game, "hint") == "The surveyor would lay: s"
+}
+
+test "a save has every valley, with any solution and always a track line" {
+  var game = game_with("{goat_pass}SOLUTION {goat_line.replace("b+1", "bridge+")}\n{old_quarry}")
+  _ = ask(edit game, "s s")
+  before = game
+  expect ask(edit game, "save My Game") == "Saved 10 valleys to My Game."
+  expect game == before
+
+  saved = io.read_text("My Game")
+  expect saved.starts_with("valley Pigtail Knoll\n") and saved.count("\ntrack\n") == 9
+  expect saved.ends_with("\n\n{goat_pass}solution {goat_line}\ntrack s s\n\n{old_quarry}track\n")
+}
+
+type Step =
+  | lay(Move)
+  | hint
+  | undo
+  | go_to(u8)
+  | load(is_changed: Bool, has_solution: Bool, has_track: Bool)
+
+test "whatever was played and loaded, a save loads in a new game as the same game" (
+  steps: List<Step>,
+) {
+  var game = game_with(old_quarry)
+  for step in steps {
+    _ = match step {
+      :lay(move) => ask(edit game, command.spell(move))
+      :hint => {
+        advice = ask(edit game, "hint")
+        ask(edit game, advice.cut_last(':').1 else "")
+      }
+      :undo => ask(edit game, "undo")
+      :go_to(number) => ask(edit game, "valley {number % 11}")
+      :load(is_changed, has_solution, has_track) => {
+        var text = goat_pass.replace("stock 4", if is_changed { "stock 6" } else { "stock 4" })
+        if has_solution { text += "solution {goat_line}\n" }
+        if has_track { text += "track s s l l l b+1\n" }
+        load(edit game, text)
+      }
+    }
+  }
+
+  expect ask(edit game, "save g").starts_with("Saved ")
+  var fresh = Game.new(atlas.valleys)
+  expect ask(edit fresh, "load g").starts_with("Loaded ")
+  expect ask(edit fresh, "valley 1") == ask(edit game, "valley 1")
+  expect fresh == game
+}
+
+test "a save that's refused says why, and leaves the file as it was" {
+  var game = Game.new(atlas.valleys)
+  io.save("g", "old")
+  expect ask(edit game, "save none/g") == "Can't save none/g: there's no such file or folder."
+  Fs.free_bytes = 100
+  expect ask(edit game, "save g") == "Can't save g: the disk is full."
+  Fs.denied = ["g"]
+  expect ask(edit game, "save g") == "Can't save g: permission is denied."
+  Fs.denied = []
+  expect io.read_text("g") == "old"
+}
+
+test "wherever the disk fails, the answer says which file is there" {
+  var game = Game.new(atlas.valleys)
+  _ = ask(edit game, "save new")
+  io.save("g", "old")
+  Fs.failing_changes = [each(0..12)]
+  answer = ask(edit game, "save g")
+  expect io.read_text("g") == if answer.starts_with("Saved ") { io.read_text("new") } else { "old" }
 }
