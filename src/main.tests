@@ -1,7 +1,9 @@
 // These tests run the real main on a simulated machine.
-import server/scenarios { run_command }
+import crc
+import server/scenarios { run_command, write_file }
 import ./plan
 import ./railway { Railway }
+import ./samples { goat_line, goat_pass, old_quarry }
 import ./wording
 
 fn with_game(scene: fn()) { scenarios.run(main, autostart: false, scene) }
@@ -36,5 +38,172 @@ test "the command line takes only --help" with scenarios {
   with_game(() => {
     expect run_command("--help").stdout.contains("usage")
     expect run_command("x").exit_code == 2
+  })
+}
+
+// The owner's cases for load and save. Each gives the lines that it's about, and the checksum of
+// the whole output that the owner expects.
+fn expect_sitting(input: Str, excerpts: [Str], checksum: Str) {
+  outcome = run_command("", input: input)
+  expect outcome.exit_code == 0 and outcome.stderr == ""
+
+  var rest = outcome.stdout[..]
+  for excerpt in excerpts {
+    expect rest.contains(excerpt)
+    rest = rest.cut_text(excerpt).1 else ""
+  }
+
+  expect crc.crc32(0, outcome.stdout).hex(8) == checksum
+}
+
+test "a loaded valley is played like any other" with scenarios {
+  with_game(() => {
+    write_file("My Goats.txt", "# My first valley\n\n{goat_pass}")
+    expect_sitting(
+      "LOAD  My Goats.txt \nvalleys\ns s\nhint\nl l l b+1 l s l s\nvalley 8\nnext\n",
+      [
+        "Loaded 1 valley from My Goats.txt.\n\n== Valley 9: Goat Pass ==",
+        "The surveyor would lay: l",
+        "SOLVED, with a perfect line",
+      ],
+      "053aeda0",
+    )
+  })
+}
+
+test "a file's track is laid, and can be taken up" with scenarios {
+  with_game(() => {
+    write_file("pack.txt", "{goat_pass}track {goat_line}\n\n{old_quarry}track straight T+ left\n")
+    expect_sitting(
+      "load pack.txt\nvalleys\nundo 2\n",
+      [
+        "Loaded 2 valleys from pack.txt.",
+        "  9. Goat Pass (perfect)\n> 10. Old Quarry",
+        "Took up 2 pieces.",
+      ],
+      "fcdcdc0e",
+    )
+  })
+}
+
+test "a saved game is taken up again in another sitting" with scenarios {
+  with_game(() => {
+    write_file("goats.txt", "{goat_pass}solution {goat_line}\n")
+    write_file("Game.txt", "# An older game\n")
+    expect_sitting(
+      "s s l l l b+1 l s s\nnext\ns s l\nload goats.txt\ns s l\nsave Game.txt\n",
+      ["Saved 9 valleys to Game.txt."],
+      "41f8b940",
+    )
+    expect_sitting(
+      "valley 3\ns\nload Game.txt\nvalleys\nvalley 9\nhint\nvalley 3\n",
+      [
+        "Loaded 9 valleys from Game.txt.\n\n== Valley 2: Mole's Meadow ==",
+        "  1. Pigtail Knoll (perfect)",
+        "The surveyor would lay: l",
+      ],
+      "ab8fbd00",
+    )
+  })
+}
+
+const pigtail_knoll = """
+  valley Valley 1: Pigtail Knoll
+  story Wind once around the knoll, and bridge your own track.
+  grade 1
+  clearance 3
+  cars 4
+  stock 4 4 1 0
+  station 3 0
+  summit D4
+  ground 7 6 6 7 9
+  ground 4 4 3 5 7
+  ground 0 1 2 3 6
+  ground 3 6 7 8 7
+  ground 6 7 7 7 6
+
+  """
+
+test "faulty valleys are refused" with scenarios {
+  with_game(() => {
+    write_file("easy.txt", pigtail_knoll.replace("clearance 3", "clearance 2"))
+    write_file("low.txt", goat_pass.replace("0 0 1 5", "0 0 1 4"))
+    write_file("near.txt", "{old_quarry}solution s t+1 l l l b l s l s\n")
+    write_file("short.txt", goat_pass.replace("cars 4", "cars 2"))
+    write_file("long.txt", goat_pass.replace("cars 4", "cars 6"))
+    write_file(
+      "steep.txt",
+      "{pigtail_knoll}track s s l l l b+1 l s s\n{old_quarry}{goat_pass}track s s s s\n",
+    )
+    loads = ["easy", "low", "near", "short", "long", "steep"].map(name => "load {name}.txt\n")
+    expect_sitting(
+      "s s\n{loads.join("")}valleys\nplan\n",
+      [
+        "Can't load easy.txt: Pigtail Knoll differs from the built-in valley.",
+        "Can't load low.txt: Goat Pass can be climbed head on.",
+        "Can't load near.txt: Old Quarry has a solution that isn't a perfect line.",
+        "Can't load short.txt: Goat Pass has no perfect line.",
+        "Can't load long.txt: Goat Pass has no perfect line.",
+        "Can't load steep.txt: Goat Pass has track that fails at piece 4: it would rise by 4, and the limit is 1.",
+      ],
+      "6d7f9dab",
+    )
+  })
+}
+
+test "a valley that's loaded again keeps its number, and its track if it's unchanged"
+    with scenarios {
+  with_game(() => {
+    write_file("pack.txt", goat_pass + old_quarry)
+    write_file("more.txt", goat_pass.replace("stock 4", "stock 6"))
+    expect_sitting(
+      "load pack.txt\ns s l\nload pack.txt\nnext\ns t\nload more.txt\nvalleys\nnext\n",
+      [
+        "Loaded 2 valleys from pack.txt.",
+        "Loaded 2 valleys from pack.txt.",
+        "In stock: 2 straights, 4 curves",
+        "Loaded 1 valley from more.txt.\n\n== Valley 9: Goat Pass ==",
+        "In stock: 6 straights, 5 curves",
+      ],
+      "e8220b30",
+    )
+  })
+}
+
+const broad_dale = """
+  valley Broad Dale
+  story There's room here, and stock to spare.
+  grade 3
+  clearance 6
+  cars 8
+  stock 30 30 10 10
+  station 7 0
+  summit K3
+  ground 12 14 19 19 23 25 26 30 31 35 35 38
+  ground 11 15 14 17 21 25 26 27 32 31 36 37
+  ground 7 10 13 17 17 21 24 25 45 46 48 34
+  ground 7 9 11 14 16 18 22 24 44 28 31 35
+  ground 5 6 11 10 25 23 22 21 42 27 29 31
+  ground 4 4 8 10 28 14 20 21 41 24 24 29
+  ground 3 6 9 12 13 16 19 17 39 20 22 27
+  ground 1 4 7 11 33 34 36 37 38 25 25 28
+  ground 4 8 11 10 13 15 18 21 24 25 26 30
+  ground 6 9 13 15 16 19 22 22 27 29 32 34
+  solution s s s s s s l s l s l s b+3 l s s s l s s s s r s s
+
+  """
+
+test "hints follow the solution of a valley that's too large to search" with scenarios {
+  with_game(() => {
+    write_file("dale.txt", broad_dale)
+    expect_sitting(
+      "load dale.txt\nhint\ns s s s s s l s l s l s\nhint\nb+3 l s s s l s s s s r s s\nhint\n",
+      [
+        "The surveyor would lay: s",
+        "The surveyor would lay: b+3",
+        "The surveyor has nothing to add: this line wins.",
+      ],
+      "a614399e",
+    )
   })
 }
