@@ -1,0 +1,53 @@
+#!/bin/sh
+# Loads and saves the largest files with the built game, $PROGRAM, in an empty folder.
+set -eu
+
+expect_text() {
+  grep -qF -- "$1" out || { echo "expected '$1', but the output ends: $(tail -n 5 out)"; exit 1; }
+}
+
+# Prints $1 copies of Goat Pass, each in the corner of the largest map, with the longest name and
+# story and the most stock. Each has $2 cars, and ends with the lines $3.
+valleys() {
+  awk -v count="$1" -v cars="$2" -v ending="$3" 'BEGIN {
+    split("11 12 12 15,10 10 11 15,11 13 13 14", corner, ",")
+    for (at = 0; at < 197; at++) words = words "🐐"
+    for (at = 0; at < 22; at++) rest = rest " 12"
+    for (number = 1; number <= count; number++) {
+      printf "valley %s%03d\nstory %s...\ngrade 1\nclearance 3\ncars %d\n", words, number, words, cars
+      print "stock 99 99 99 99\nstation 2 10\nsummit D2"
+      for (row = 1; row <= 99; row++) print "ground " (row <= 3 ? corner[row] : "12 12 12 12") rest
+      print ending
+    }
+  }'
+}
+
+# A full game, from a file of just 2 MB, is saved and then loaded and saved again.
+long=$(yes s | head -n 96 | tr '\n' ' ')
+valleys 91 4 "solution s s l l l b+1 l s l s\ntrack r $long" > full
+yes '#' | head -c $((2097152 - $(wc -c < full))) > padding
+cat padding >> full
+mkdir games
+printf 'load full\nrun\nsave games/first\n' | "$PROGRAM" > out
+expect_text 'Loaded 91 valleys from full.'
+printf 'load games/first\nsave %s/second\n' "$PWD" | "$PROGRAM" > out
+expect_text "Saved 99 valleys to $PWD/second."
+cmp games/first second
+
+echo >> full
+printf 'load full\nload /dev/zero\nsave games\n' | "$PROGRAM" > out
+expect_text "Can't load full: it's larger than 2 MB."
+expect_text "Can't load /dev/zero: "
+expect_text "Can't save games: it's a folder."
+
+# A track of a million pieces.
+{ valleys 1 4 'solution s s l l l b+1 l s l s'; printf 'track '; yes s | head -n 1000000 | tr '\n' ' '; } > long
+echo 'load long' | "$PROGRAM" > out
+expect_text 'has track that fails at piece 4: it would rise by 4, and the limit is 1.'
+
+# The surveyor gives up on searches that would never end. Each takes about a second, and the time
+# allowed here leaves room for a busy machine.
+valleys 1 5 '' > unsolved
+printf 'load unsolved\nload second\nvalley 9\nhint\n' | timeout 20 "$PROGRAM" > out
+expect_text "001 needs a solution: the surveyor can't tell."
+expect_text "The surveyor can't tell from here."
