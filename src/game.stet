@@ -5,7 +5,7 @@ import ./disk
 import ./logbook
 import ./plan
 import ./profile
-import ./puzzle { FaultyValley, Puzzle, TooManyValleys, max_valleys, vet }
+import ./puzzle { FaultyValley, Puzzle, TooManyValleys, is_fit_to_play, max_valleys, vet }
 import ./railway { Move, Railway, is_legal, is_meant_by, piece_before }
 import ./surveyor
 import ./train { wins }
@@ -76,6 +76,22 @@ spec fn valley_after(game: Game, wanted: Command) -> Int {
     :valley(number) if 1 <= number <= game.puzzles.size => number - 1
     :next if game.current + 1 < game.puzzles.size => game.current + 1
     else => game.current
+  }
+}
+
+// Each name keeps its number, and any valley that's new or has changed is fit to play.
+spec fn has_listed_soundly(before: [Puzzle], after: [Puzzle]) -> Bool {
+  before.size <= after.size
+    and (every at, puzzle in before { after[at].railway.valley.name == puzzle.railway.valley.name })
+    and every at, puzzle in after {
+      (at < before.size and puzzle == before[at]) or is_fit_to_play(puzzle.railway.valley)
+    }
+}
+
+// A valley that the entries don't name is left as it was, with its track.
+spec fn keeps_the_unnamed(before: [Puzzle], after: [Puzzle], entries: [Entry]) -> Bool {
+  before.size <= after.size and every at, puzzle in before {
+    after[at] == puzzle or any entry in entries { entry.valley.name == puzzle.railway.valley.name }
   }
 }
 
@@ -187,6 +203,28 @@ fn Game.position_of(self, name: Str) -> Size? {
 
 // Lists a puzzle under the number that its name has, or else last, and returns its position.
 fn Game.place(edit self, take puzzle: Puzzle, has_track_line: Bool) -> Size {
+  spec before = old @puzzles
+  claim result <= before.size and @puzzles.size == max(before.size, result + 1)
+  claim every at, listed in before {
+    if at < result { listed.railway.valley.name != puzzle.railway.valley.name }
+  }
+
+  claim if result < before.size {
+    before[result].railway.valley.name == puzzle.railway.valley.name
+  }
+
+  claim every at, listed in before { at == result or @puzzles[at] == listed }
+
+  // The old track stays only if there's no track line, and the valley is unchanged.
+  claim @puzzles[result]
+    == if result < before.size
+        and not has_track_line
+        and before[result].railway.valley == puzzle.railway.valley {
+          Puzzle { ..puzzle, railway: before[result].railway }
+        } else {
+          puzzle
+        }
+
   at = @position_of(puzzle.railway.valley.name) else {
     @puzzles.push(puzzle)
     return @puzzles.size - 1
@@ -205,13 +243,19 @@ fn Game.place(edit self, take puzzle: Puzzle, has_track_line: Bool) -> Size {
 fn Game.add(edit self, entries: [Entry]) {
   require not entries.is_empty()
   claim if fails { self == old self }
+  claim has_listed_soundly(old @puzzles, @puzzles)
+  claim keeps_the_unnamed(old @puzzles, @puzzles, entries)
 
   count = @puzzles.size + entries.count(entry => @position_of(entry.valley.name) is none)
   if count > max_valleys { fail TooManyValleys { count } }
 
   // Every valley is checked before any is listed.
   var vetted = List<Puzzle>()
-  for entry in entries {
+  for at, entry in entries {
+    invariant vetted.size == at and every earlier, puzzle in vetted {
+      puzzle.railway.valley == entries[earlier].valley and is_fit_to_play(puzzle.railway.valley)
+    }
+
     vetted.push(vet(entry) catch fault { fail FaultyValley { valley: entry.valley, fault } })
   }
 
@@ -225,6 +269,9 @@ fn Game.add(edit self, entries: [Entry]) {
 }
 
 fn Game.load(edit self, file: Str) -> Text {
+  claim has_listed_soundly(old @puzzles, @puzzles)
+  claim self == old self or result.starts_with("Loaded ")
+
   name = wording.file_name(file)
   {
     entries = valley_file.parse(disk.read(file))
@@ -258,6 +305,11 @@ pub fn Game.answer(edit self, line: Str) -> Text? {
     keeps_the_rest(old self, self)
       and has_obeyed((old @puzzles)[old @current].railway, @puzzles[old @current].railway, wanted)
       and @current == valley_after(old self, wanted)
+  }
+
+  claim if command.parse(line) returns :load(_) {
+    has_listed_soundly(old @puzzles, @puzzles)
+      and (self == old self or (result is some(text) and text.starts_with("Loaded ")))
   }
 
   claim if command.parse(line) returns wanted { (result is none) == (wanted is :quit) }

@@ -302,6 +302,14 @@ pub spec fn is_laid_by(line: Railway, moves: [Move]) -> Bool {
   }
 }
 
+// The start of a line can always be given that line's next piece.
+proof fn goes_on_legally(start: Railway, line: Railway, move: Move) {
+  require start.valley == line.valley, start.pieces.is_prefix_of(line.pieces)
+  require start.pieces.size < line.pieces.size
+  require is_meant_by(move, start.end(), line.pieces[start.pieces.size])
+  claim can_lay(start, move, line.pieces[start.pieces.size])
+}
+
 // Pieces are numbered from 1.
 pub data RefusedPiece { number: Int, reason: Refusal }
 
@@ -309,9 +317,27 @@ pub data RefusedPiece { number: Int, reason: Refusal }
 pub fn replay(valley: Valley, moves: [Move]) -> Railway {
   claim if succeeds { result.valley == valley and is_laid_by(result, moves) }
 
+  // A line's own moves are never refused, and lay just that line again.
+  claim every meant: Railway {
+    if meant.valley == valley and is_laid_by(meant, moves) { succeeds and result == meant }
+  }
+
   var line = Railway.new(valley)
   for at, move in moves {
     invariant line.valley == valley and is_laid_by(line, moves[..at])
+    invariant every meant: Railway {
+      if meant.valley == valley and is_laid_by(meant, moves) {
+        line.pieces.is_prefix_of(meant.pieces)
+      }
+    }
+
+    prove every meant: Railway {
+      if meant.valley == valley and is_laid_by(meant, moves) {
+        can_lay(line, move, meant.pieces[at])
+      }
+    } by {
+      goes_on_legally(line, meant, move)
+    }
 
     line.lay(move) catch reason { fail RefusedPiece { number: at + 1, reason } }
   }

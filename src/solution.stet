@@ -13,6 +13,12 @@ pub fn Solution.of(valley: Valley, moves: [Move]) -> Solution? {
     solution.line.valley == valley and is_laid_by(solution.line, moves)
   }
 
+  claim every meant: Railway {
+    if meant.valley == valley and is_laid_by(meant, moves) and wins(meant, valley.cars) {
+      result is not none
+    }
+  }
+
   line = replay(valley, moves) catch _ { return none }
   if train.run(line).verdict is :won(_, car) and car == valley.cars {
     Solution { line }
