@@ -172,6 +172,8 @@ pub fn advise(railway: Railway, solution: Solution? = none, steps: Size = work_l
 
   for count in 1..=railway.pieces.size {
     invariant trial.pieces == railway.pieces[..railway.pieces.size - (count - 1)]
+
+    // Each smaller count was ruled out by a search that finished.
     invariant every fewer in 0..count {
       not can_win(railway.valley, railway.pieces[..railway.pieces.size - fewer], 1)
     }
