@@ -18,7 +18,7 @@
 11. What I save always loads in a new game, with the same valleys and track. A refused save leaves the file as it was.
 
 ## Other rules
-- Passing above any of the train's cars wins, and the grade limit holds downhill too. The owner has settled both.
+- Passing above any of the train's cars wins, and the grade limit holds downhill too.
 - A piece's height is taken at the middle of its square, where tracks cross. The first piece's grade is measured from the station.
 - An engine that passes *under* its own train doesn't win.
 - The line ends at the first straight or curve on the summit's square. A bridge over that square or a tunnel under it goes on, and the last piece may cross it.

@@ -4,6 +4,7 @@ A track-laying puzzle for the terminal. In each of eight cramped valleys, the su
 reach head on. You get a height map, a train and a stock of straights, curves, bridges and tunnels.
 Lay them one after another from the station to the summit, with a loop where the engine passes
 above its own tail. The game prints a plan and a side profile, and then runs the train to check.
+You can load valleys of your own, and save your work.
 
     stet build
     tmp/main
@@ -43,6 +44,8 @@ right, and a crossing has both heights.
 | `run` | see both and run the train, which also happens when you reach the summit |
 | `hint` | learn the next piece, or how many to take up |
 | `valleys`, `valley 3`, `next` | list the valleys, or go to another |
+| `load FILE` | add the valleys in a file, with their track |
+| `save FILE` | write every valley and its track to a file, replacing what it held |
 | `help`, `quit` | see this list, or stop |
 
 Each piece fills one square, and its height may differ from the one before by the valley's limit at
@@ -51,8 +54,66 @@ engine and each car are one piece long, so a train with 4 cars can pass above it
 at most 4 pieces. If the loop is exactly that long, the engine is above the last car, and the line
 is perfect.
 
+## Your own valleys, and saving
+FILE is the rest of the line, so it may have spaces. A file is UTF-8 text of up to 2 MB. It holds
+one or more valleys with different names, each with these lines in this order. Blank lines and those
+that start with `#` are skipped.
+
+    valley Goat Pass
+    story Mind the goats.
+    grade 1
+    clearance 3
+    cars 4
+    stock 4 5 1 0
+    station 2 0
+    summit D2
+    ground 1 2 2 5
+    ground 0 0 1 5
+    ground 1 3 3 4
+    solution s s l l l b+1 l s l s
+    track s s
+
+| Line | Holds |
+|-|-|
+| `valley`, `story` | 1 to 200 characters, none a control character |
+| `grade` | the most that a piece may rise or fall, from 1 to 9 |
+| `clearance`, `cars` | a number from 1 to 99 |
+| `stock` | straights, curves, bridges and tunnels, each from 0 to 99 |
+| `station` | its row, counting from 1, and its height, from 0 to 99 |
+| `summit` | its square |
+| `ground` | a row of heights from 0 to 99, north first: a rectangle of up to 26 columns by 99 rows |
+| `solution` | optional: a perfect line, in pieces as you'd type them |
+| `track` | optional: the pieces laid so far |
+
+`load` lists new valleys last, up to 99 in all, and goes to the file's first unsolved valley, or
+else its first. A name that's already listed keeps its number, and takes the file's valley and
+track. Its old track stays only if the file has no `track` line and the lines down to the ground
+are unchanged.
+
+A file is loaded whole or not at all. A mistake of form is refused with its line number, and what's
+allowed there. After that, the first faulty valley is named, with the first of these that applies:
+- It has a built-in valley's name, and differs from it in its lines down to the ground.
+- It can be climbed head on: its climb is at most the grade times the summit's distance from the
+  station, in columns plus rows.
+- Its solution isn't a perfect line.
+- It has no solution, and the surveyor finds that it has no perfect line, or can't tell.
+- Its track breaks a rule.
+
+`save` writes every listed valley in the same form, with any solution and always a `track` line.
+Load that file in a new game to carry on. If it can't save, it leaves the file as it was.
+
+## The surveyor
+The surveyor gets 1,000,000,000 steps of work for each hint, and as many for each valley that it
+checks. Trying a piece, or running the train over one, costs 30 steps, and one more for each piece
+in the line. It counts steps and not time, so the same input always gets the same answer. The
+slowest search that we measured took 0.9 seconds.
+
+If the steps run out, a hint says `The surveyor can't tell from here.`, and a valley needs a
+`solution` line to be loaded. That never happens in the built-in valleys. While your track follows
+a valley's solution, the hint is its next piece.
+
 ## What's proved, and what's tested
-Proved, for any valley and any track that's laid in it:
+Proved, for any valley and any track that's laid or loaded in it:
 - Track never climbs or falls faster than the limit.
 - Pieces that share a square cross at a right angle, with at least the required clearance.
 - The pieces used never exceed the stock.
@@ -70,19 +131,29 @@ Proved, for any valley and any track that's laid in it:
   how far above or below the car is.
 - A hint's piece is legal and keeps a win in reach, and a perfect line if one can still be had. A
   hint's `undo` takes up the fewest pieces that allow any win. A hint says that the line wins, or
-  that the valley can't be won, just when that's so.
-- Nothing that you type changes a valley's rules, or the track in another valley.
+  that the valley can't be won, only when that's so. All this holds however soon the work runs out.
+- A line that wins is always told so, and track that follows a solution gets its next piece.
+- Nothing that you type but `load` changes a valley's rules or solution, or the track in another
+  valley.
+- Any valley that a load adds or changes has a perfect line, and can't be climbed head on. Each name
+  keeps its number, and a valley that wasn't read from the file is left alone.
+- A load changes nothing unless it answers `Loaded`.
+- A valley passes its check only with just the track and solution that were read for it, and only if
+  it doesn't differ from a built-in valley of its name. It's said to have no perfect line, or to be
+  climbable head on, only when that's so.
+- The pieces that are listed for a line when it's saved are never refused in that valley, and lay
+  the same line again. Writing them as text and reading them back are only tested.
 - Once a line has been read, its pieces are laid in order up to the first that breaks a rule,
-  `undo` and `clear` take up just what was asked, and any other command or a typo leaves the track
-  alone. Only `valley` and `next` take you to another valley, and no command but `quit` ends the
-  game.
+  `undo` and `clear` take up just what was asked, and a typo or any other command but `load` leaves
+  the track alone. Only `valley`, `next` and `load` take you to another valley, and no command but
+  `quit` ends the game.
 - A valley is rated solved just when its line wins, and perfect just when the engine passes
   above the last car.
 
 The proofs cover the height map, the stock, the compass, the station's place and the summit test
 too. They are about calls that return, so they don't rule out a crash or a slow hint. They stop at
-values: reading what you type, choosing what to show, and turning it into words and drawings are
-only tested.
+values: reading what you type, reading and writing files, choosing what to show, and turning it into
+words and drawings are only tested.
 
 Only tested:
 - The reading of commands, and what each one prints, including the list of valleys and the farewell.
@@ -92,9 +163,17 @@ Only tested:
 - That the plan and the profile show the true heights and track. They're read back for a sample of
   the lines in every valley, again with the valleys raised by 60, in generated valleys at any
   height, and on the largest map.
-- That every valley has a perfect line and can't be climbed head on, and that its rules, stock and
-  ground haven't changed.
-- That the built program answers promptly, and survives long or damaged input (test/play.sh).
+- That every built-in valley has a perfect line and can't be climbed head on, and that its rules,
+  stock and ground haven't changed.
+- That the surveyor settles what it should. A test counts the steps of all the lines in each
+  built-in valley, to show that no hint there can run out. How long the steps take was measured
+  by hand.
+- The form of a file and its limits, the order of refusals, that a sound file is loaded with its
+  track, which old track stays, and where a load takes you.
+- That a save loads in a new game as the same game, after generated play and at the largest size,
+  and that a refused save leaves the file alone, wherever the disk fails.
+- That the built program answers promptly, and survives long or damaged input (test/play.sh and
+  test/files.sh).
 
 Checked at run time: the limits on a valley's numbers, that its station and summit are on the map,
 and any index or arithmetic that the compiler couldn't prove safe.
