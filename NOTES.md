@@ -1,8 +1,7 @@
 # Notes
 
 ## Open questions
-- **Is `valley Valley 1: Pigtail Knoll` meant to name the built-in valley?** The ticket's fifth case has that line in easy.txt, and expects `Pigtail Knoll differs from the built-in valley.` By the ticket's words alone it's a new name, and the file would load. It may be a heading that was pasted by mistake. The program follows the case, and goes no further: each of the eight built-in headings stands for its valley's name, and any other name is taken as written.
-- **Is 2 MB 2,000,000 bytes or 2,097,152?** The program takes the larger, so that it refuses nothing that either would allow.
+- **Should a hint ever suggest `raise` or `lower`?** In the first case of the ticket that added them, the hint is `Try: undo 1`, though `raise B3` then leads to a win with nothing taken up. The program follows that case: the surveyor only lays and takes up, and rule 9 says so. So it can have you take up track that a raise would have saved.
 
 ## Rules that must always hold
 1. Track never climbs or falls faster than the valley's limit.
@@ -13,9 +12,11 @@
 6. I win just when the line reaches the summit and the engine passes above its own train, which is then on both levels at once.
 7. Every valley I can play has a perfect line, and none can be won by heading straight for the summit.
 8. What I'm told and shown is what the rules use, and "Fits:" lists every legal move and no other.
-9. A hint never leads me away from a win, and never has me take up more than I must for one. The surveyor never guesses: if its work runs out, it says that it can't tell, which never happens in a built-in valley.
+9. A hint never leads me away from a win, and never has me take up more than I must for one, short of raising or lowering a piece. The surveyor never guesses: if its work runs out, it says that it can't tell, which never happens in a built-in valley.
 10. Loaded track obeys every rule, and a refused load changes nothing.
 11. What I save always loads in a new game, with the same valleys and track. A refused save leaves the file as it was.
+12. `raise` and `lower` move only the piece that I name, and by just 1. The other pieces and the stock stay as they were. They're refused if the line would then break a rule, and a refusal changes nothing.
+13. Lowering a piece that I've just raised, or raising one that I've just lowered, gives me back the line that I had.
 
 ## Other rules
 - Passing above any of the train's cars wins, and the grade limit holds downhill too.
@@ -26,11 +27,17 @@
 - A line of several pieces is laid up to the first that's refused. A line with a typo lays nothing, and a blank line shows the plan, and runs the train if the line is at the summit.
 - Commands ignore case, and pieces can be spelled out, as in `left` or `bridge+2`. `b+` and `b1` mean `b+1`. `u`, `map`, `?` and `valley` alone mean `undo`, `plan`, `help` and `valleys`, and `q` and `exit` mean `quit`.
 - `undo N` with fewer than N pieces laid takes up all of them, and says how many. A number too large for 64 bits is a typo.
+- `raise` and `lower` pass over a straight that crosses the bridge or tunnel, even one laid later. If the later of two bridges or tunnels can't move, the earlier isn't tried.
+- A `raise` or `lower` that would break several rules is refused for the first of: the slope onto the piece, the ground, a crossing's clearance, and the slope onto the next piece.
+- `undo` takes up the last piece, even just after a `raise` or `lower`.
+- A square's row may have leading zeros, typed or in a file, so `b03` is B3.
 - A hint aims for a perfect line if one can still be had from the track as it is, and otherwise for any win. If the surveyor can't settle whether a perfect line is left, it can't tell, even if some other win is near.
 - When track passes over or under the summit, the plan marks it with ▲ above and to the left, or on the track's own row if a crossing's heights are in the way.
 - The plan's squares widen if a crossing's heights need more than five characters. No valley in the atlas has such a crossing.
 - All valleys are open from the start. Each keeps its track during a sitting, and counts as solved for as long as that track wins. Nothing is saved or loaded unless I ask, and `save` replaces a file without asking.
 - If a disk fails just after a save has replaced the file, and the new file reads back whole, the game says that it's saved. A power cut could then still bring back the old one.
+- A file may have 2 MB, which is 2,097,152 bytes.
+- Every name in a file is taken as written, so `Valley 1: Pigtail Knoll` names a new valley.
 - In a file, keywords and the summit's letter ignore case, and names don't. Spaces around a line, CR LF and a byte-order mark are ignored. Numbers are plain digits, and a character is a Unicode code point.
 - A station or a summit that's off the ground is a mistake of form on its own line, and so is a repeated name. A file that ends too soon is refused at the line after its last.
 - A load that would make more than 99 valleys is refused after its form is checked, and before its valleys are.
