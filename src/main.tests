@@ -108,7 +108,7 @@ test "a saved game is taken up again in another sitting" with scenarios {
 }
 
 const pigtail_knoll = """
-  valley Valley 1: Pigtail Knoll
+  valley Pigtail Knoll
   story Wind once around the knoll, and bridge your own track.
   grade 1
   clearance 3
@@ -124,29 +124,41 @@ const pigtail_knoll = """
 
   """
 
-test "faulty valleys are refused" with scenarios {
+test "a built-in valley can't be made easier" with scenarios {
   with_game(() => {
     write_file("easy.txt", pigtail_knoll.replace("clearance 3", "clearance 2"))
+    expect_sitting(
+      "s s\nload easy.txt\nvalleys\n",
+      ["Can't load easy.txt: Pigtail Knoll differs from the built-in valley."],
+      "906a4fa0",
+    )
+  })
+}
+
+test "a heading names a new valley, and faulty valleys are refused" with scenarios {
+  with_game(() => {
+    headed = pigtail_knoll.replace("Pigtail Knoll", "Valley 1: Pigtail Knoll")
+    write_file("easy.txt", headed.replace("clearance 3", "clearance 2"))
     write_file("low.txt", goat_pass.replace("0 0 1 5", "0 0 1 4"))
     write_file("near.txt", "{old_quarry}solution s t+1 l l l b l s l s\n")
     write_file("short.txt", goat_pass.replace("cars 4", "cars 2"))
     write_file("long.txt", goat_pass.replace("cars 4", "cars 6"))
     write_file(
       "steep.txt",
-      "{pigtail_knoll}track s s l l l b+1 l s s\n{old_quarry}{goat_pass}track s s s s\n",
+      "{headed}track s s l l l b+1 l s s\n{old_quarry}{goat_pass}track s s s s\n",
     )
     loads = ["easy", "low", "near", "short", "long", "steep"].map(name => "load {name}.txt\n")
     expect_sitting(
       "s s\n{loads.join("")}valleys\nplan\n",
       [
-        "Can't load easy.txt: Pigtail Knoll differs from the built-in valley.",
+        "Loaded 1 valley from easy.txt.\n\n== Valley 9: Valley 1: Pigtail Knoll ==",
         "Can't load low.txt: Goat Pass can be climbed head on.",
         "Can't load near.txt: Old Quarry has a solution that isn't a perfect line.",
         "Can't load short.txt: Goat Pass has no perfect line.",
         "Can't load long.txt: Goat Pass has no perfect line.",
         "Can't load steep.txt: Goat Pass has track that fails at piece 4: it would rise by 4, and the limit is 1.",
       ],
-      "6d7f9dab",
+      "a8b0d82f",
     )
   })
 }

@@ -1,5 +1,4 @@
 // The form of a file of valleys. Whether they're fit to play is decided elsewhere.
-import ./atlas
 import ./command
 import ./grid { Square }
 import ./railway { Move }
@@ -177,16 +176,6 @@ fn Reader.entry(edit self, name: Str) -> Entry {
   entry
 }
 
-// The heading that the game prints for a built-in valley stands for its name, because one of the
-// owner's cases needs that. NOTES.md asks whether it was meant.
-fn name_meant_by(written: Str) -> Text {
-  for at, valley in atlas.valleys {
-    if written == "Valley {at + 1}: {valley.name}" { return valley.name }
-  }
-
-  written
-}
-
 // Returns the file's valleys in order, or fails at the first line that's out of form.
 pub fn parse(contents: [u8]) -> List<Entry> {
   claim if succeeds { not result.is_empty() }
@@ -198,7 +187,7 @@ pub fn parse(contents: [u8]) -> List<Entry> {
   var entries = List<Entry>(), names = Set<Text>()
   while entries.is_empty() or reader.peek() is not none {
     heading = reader.required(:valley)
-    name = name_meant_by(heading.words())
+    name = heading.words()
     if names.has(name) {
       fail heading.mistake_of("a name that the file hasn't used yet")
     }

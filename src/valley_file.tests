@@ -45,9 +45,9 @@ test "a file holds several valleys, whose names differ" {
   expect mistake_in(goat_pass + goat_pass) == "13: a name that the file hasn't used yet"
 }
 
-test "a built-in valley's heading stands for its name, and no other name is changed" {
-  expect parse(with_line(1, "valley Valley 6: Ore Road"))[0].valley.name == "Ore Road"
-  name = each("Valley 7: Ore Road", "Valley 9: Goat Pass", "Valley 6: Ore Road 2")
+test "a name is taken as written, even if it's a built-in valley's heading" {
+  name =
+    each("Valley 6: Ore Road", "Valley 7: Ore Road", "Valley 9: Goat Pass", "Valley 6: Ore Road 2")
   expect parse(with_line(1, "valley {name}"))[0].valley.name == name
 }
 
