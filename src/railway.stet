@@ -21,6 +21,12 @@ pub data Piece { kind: Kind, square: Square, enters: Heading, leaves: Heading, h
 
 pub fn Piece.ahead(self) -> Square { @square.toward(@leaves) }
 
+// Moving a bridge or a tunnel up or down, where it stands.
+pub table Shift | step: Int {
+  raise         | 1
+  lower         | -1
+}
+
 pub type Refusal =
   | finished
   | outside_valley
@@ -30,6 +36,8 @@ pub type Refusal =
   | not_below_ground(height: Int, ground: Int)
   | not_straight_across
   | too_close(gap: Int)
+  | nothing_to_shift
+  | next_too_steep(rise: Int)
 
 // The station's platform, which the first piece joins. It doesn't come from the stock.
 fn platform(valley: Valley) -> Piece {
@@ -189,6 +197,29 @@ fn is_straight_across(a: Piece, b: Piece) -> Bool {
     and (a.enters == b.enters.left() or a.enters == b.enters.right())
 }
 
+// Fails if the piece is too far above or below the one before, or on the wrong side of the ground.
+fn check_height(valley: Valley, before: Piece, piece: Piece) {
+  rise = piece.height - before.height
+  if rise.abs() > valley.max_grade { fail Refusal.too_steep(rise) }
+
+  ground = valley.ground_at(piece.square) else panic("the piece is inside the valley")
+  if piece.kind == :bridge and piece.height <= ground {
+    fail Refusal.not_above_ground(piece.height, ground)
+  }
+
+  if piece.kind == :tunnel and piece.height >= ground {
+    fail Refusal.not_below_ground(piece.height, ground)
+  }
+}
+
+// Fails if the pieces share a square, and can't cross there.
+fn check_crossing(valley: Valley, other: Piece, piece: Piece) {
+  if other.square != piece.square { return }
+  if not is_straight_across(other, piece) { fail Refusal.not_straight_across }
+  gap = (piece.height - other.height).abs()
+  if gap < valley.clearance { fail Refusal.too_close(gap) }
+}
+
 // Returns the piece that a move would add, or fails with the first rule that it would break.
 fn Railway.survey(self, move: Move) -> Piece {
   claim if succeeds { can_lay(self, move, result) }
@@ -198,25 +229,8 @@ fn Railway.survey(self, move: Move) -> Piece {
   piece = @piece_for(move) else fail Refusal.outside_valley
   if @in_stock(piece.kind) <= 0 { fail Refusal.none_left(piece.kind) }
 
-  rise = piece.height - @end().height
-  if rise.abs() > @valley.max_grade { fail Refusal.too_steep(rise) }
-
-  ground = @valley.ground_at(piece.square) else panic("piece_for stays inside the valley")
-  if piece.kind == :bridge and piece.height <= ground {
-    fail Refusal.not_above_ground(piece.height, ground)
-  }
-
-  if piece.kind == :tunnel and piece.height >= ground {
-    fail Refusal.not_below_ground(piece.height, ground)
-  }
-
-  for other in @pieces {
-    if other.square != piece.square { continue }
-    if not is_straight_across(other, piece) { fail Refusal.not_straight_across }
-    gap = (piece.height - other.height).abs()
-    if gap < @valley.clearance { fail Refusal.too_close(gap) }
-  }
-
+  check_height(@valley, @end(), piece)
+  for other in @pieces { check_crossing(@valley, other, piece) }
   piece
 }
 
@@ -242,6 +256,26 @@ pub fn Railway.take_up(edit self, count: Size) {
   claim @valley == old @valley
 
   @pieces.truncate(@pieces.size - count)
+}
+
+// Moves the bridge or tunnel that was laid last on a square, and returns it as it now stands.
+pub fn Railway.shift(edit self, square: Square, shift: Shift) -> Piece {
+  at = @pieces.find_last_where(piece => piece.square == square and piece.kind is :bridge | :tunnel)
+    else fail Refusal.nothing_to_shift
+  moved = Piece { ..@pieces[at], height: @pieces[at].height + shift.step }
+
+  check_height(@valley, @pieces.get(at - 1) else @start(), moved)
+  for index, other in @pieces {
+    if index != at { check_crossing(@valley, other, moved) }
+  }
+
+  if @pieces.get(at + 1) is some(next) {
+    rise = next.height - moved.height
+    if rise.abs() > @valley.max_grade { fail Refusal.next_too_steep(rise) }
+  }
+
+  @pieces[at] = moved
+  moved
 }
 
 spec fn is_within(move: Move, max_grade: Int) -> Bool {

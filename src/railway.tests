@@ -1,4 +1,4 @@
-import ./samples { built, plain, valley_of }
+import ./samples { built, moves_of, plain, valley_of }
 import ./valley { Stock }
 
 // On the plain, this circles to the left and stops just north of B3, facing its own second piece.
@@ -86,4 +86,54 @@ test "a line gives back the moves that laid it" (tried: List<Move>) {
 expect replay(plain(), circle + [:straight, :bridge(9)]) fails RefusedPiece {
   number: 6,
   reason: :too_close(0),
+}
+
+const a3 = Square { column: 0, row: 2 }
+const b3 = Square { column: 1, row: 2 }
+
+// Shifts a piece of a line on the plain, and returns what would now lay that line.
+fn shifted(typed: Str, square: Square, shift: Shift) -> List<Move> {
+  var railway = replay(plain(), moves_of(typed)) catch _ { panic("the line is legal") }
+  _ = railway.shift(square, shift)
+  railway.moves()
+}
+
+test "a shifted piece moves by 1, and those after it stay where they are" {
+  expect shifted("s b+1 b b s", b3, :raise) == moves_of("s b+2 b-1 b s")
+  expect shifted("t-1 t t s", a3, :lower) == moves_of("t-2 t+1 t s")
+}
+
+test "only a bridge or a tunnel is shifted, and of two the later" {
+  expect shifted(
+    "s l",
+    each(a3, b3, Square { column: 25, row: 98 }),
+    each(Shift.all),
+  ) fails :nothing_to_shift
+  expect shifted("s t-1 l l l b+1", b3, :raise) == moves_of("s t-1 l l l b+2")
+  expect shifted("s b+1 l l l t-1", b3, :lower) == moves_of("s b+1 l l l t-2")
+
+  // The tunnel could be raised, but it isn't the later.
+  expect shifted("s t-2 l l l b+2", b3, :raise) fails :too_steep(3)
+
+  // A straight doesn't count, though it was laid later.
+  expect shifted("t-1 t-1 t+1 l l s l s", b3, :lower) == moves_of("t-1 t-2 t+2 l l s l s")
+}
+
+test "a shift keeps to the grade on both sides" {
+  expect shifted("b+2", a3, :raise) fails :too_steep(3)
+  expect shifted("s t-2", b3, :lower) fails :too_steep(-3)
+  expect shifted("b+1 b+1 s", b3, :raise) fails :next_too_steep(-3)
+  expect shifted("t-1 t-1 s", b3, :lower) fails :next_too_steep(3)
+}
+
+test "a shift keeps a bridge above the ground, and a tunnel below it" {
+  expect shifted("b+1", a3, :lower) fails :not_above_ground(5, 5)
+  expect shifted("t-1", a3, :raise) fails :not_below_ground(5, 5)
+}
+
+test "a shift keeps its clearance from track that was laid earlier or later" {
+  expect shifted("s s l l l b+2", b3, :lower) fails :too_close(1)
+  expect shifted("s s l l l t-2", b3, :raise) fails :too_close(1)
+  expect shifted("s b+2 l l l s", b3, :lower) fails :too_close(1)
+  expect shifted("s t-2 l l l s", b3, :raise) fails :too_close(1)
 }

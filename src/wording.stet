@@ -86,19 +86,23 @@ pub fn status(railway: Railway) -> Text {
   "{stock(railway)}\nAt height {end.height}, heading {end.leaves.name} {ahead}. {choices}"
 }
 
+fn steepness(rise: Int, valley: Valley) -> Text {
+  direction = if rise > 0 { "rise" } else { "fall" }
+  "{direction} by {rise.abs()}, and the limit is {valley.max_grade}"
+}
+
 pub fn refusal(reason: Refusal, valley: Valley) -> Text {
   match reason {
     :finished => "the line already ends at the summit"
     :outside_valley => "it would be outside the valley"
     :none_left(kind) => "there are no {kind.name}s in stock"
-    :too_steep(rise) => {
-      direction = if rise > 0 { "rise" } else { "fall" }
-      "it would {direction} by {rise.abs()}, and the limit is {valley.max_grade}"
-    }
+    :too_steep(rise) => "it would {steepness(rise, valley)}"
     :not_above_ground(height, ground) => "a bridge at {height} isn't above the ground, at {ground}"
     :not_below_ground(height, ground) => "a tunnel at {height} isn't below the ground, at {ground}"
     :not_straight_across => "tracks can only cross at a right angle, and not on a curve"
     :too_close(gap) => "the crossing would clear by {gap}, and it needs {valley.clearance}"
+    :nothing_to_shift => "there's no bridge or tunnel there"
+    :next_too_steep(rise) => "the next piece would {steepness(rise, valley)}"
   }
 }
 
