@@ -58,6 +58,17 @@ pub fn column_letter(column: Int) -> Char { Char(u8(Int('A') + column)) }
 // The name of a square inside the map, such as B4.
 pub fn Square.name(self) -> Text { "{column_letter(@column)}{@row + 1}" }
 
+// Reads a name from A1 to Z99, in either case.
+pub fn Square.from_name(name: Str) -> Square? {
+  letter = try name.get(0)?.lower_ascii()
+  if letter is not 'a'..='z' { return none }
+  row = try name[1..].parse_digits(10)
+  if not (1 <= row <= 99) { return none }
+  Square { column: Int(letter) - Int('a'), row: row - 1 }
+}
+
+expect Square.from_name("B4") == Square { column: 1, row: 3 }
+expect Square.from_name("z99") == Square { column: 25, row: 98 }
 expect Square { column: 1, row: 3 }.name() == "B4"
 expect Square { column: 1, row: 3 }.toward(:north) == Square { column: 1, row: 2 }
 expect Square { column: 1, row: 3 }.distance(Square { column: -1, row: 4 }) == 3

@@ -53,13 +53,7 @@ fn Field.number(self, most: Int) -> Int {
   number
 }
 
-fn Field.square(self) -> Square {
-  letter = @text.get(0)?.lower_ascii() else fail @mistake()
-  if letter is not 'a'..='z' { fail @mistake() }
-  row = @text[1..].parse_digits(10) else fail @mistake()
-  if not (1 <= row <= 99) { fail @mistake() }
-  Square { column: Int(letter) - Int('a'), row: row - 1 }
-}
+fn Field.square(self) -> Square { Square.from_name(@text) else fail @mistake() }
 
 fn Field.moves(self) -> List<Move> {
   command.parse_moves(@text) catch _ { fail @mistake() }
