@@ -40,6 +40,7 @@ right, and a crossing has both heights.
 | `b`, `b+1`, `b-2` | lay a straight bridge, above the ground: level, rising or falling |
 | `t`, `t+1`, `t-2` | lay a straight tunnel, below the ground |
 | `undo`, `undo 3`, `clear` | take up track, which goes back to the stock |
+| `raise SQUARE`, `lower SQUARE` | move the bridge or tunnel on a square up or down by 1, as in `raise C2` |
 | `plan`, `profile` | see the line from above, or from the side |
 | `run` | see both and run the train, which also happens when you reach the summit |
 | `hint` | learn the next piece, or how many to take up |
@@ -53,6 +54,11 @@ most. Track crosses track at a right angle, never on a curve, and with the valle
 engine and each car are one piece long, so a train with 4 cars can pass above itself on a loop of
 at most 4 pieces. If the loop is exactly that long, the engine is above the last car, and the line
 is perfect.
+
+`raise` and `lower` leave every other piece where it is, and work on a finished line too. If the
+square has two bridges or tunnels, they move the one laid later. They're refused if the line would
+then break a rule: the slope on either side, the ground, or a crossing's clearance. Hints don't
+suggest them.
 
 ## Your own valleys, and saving
 FILE is the rest of the line, so it may have spaces. A file is UTF-8 text of up to 2 MB. It holds

@@ -1,11 +1,13 @@
 // Reads a line that the player typed.
-import ./railway { Move, Rise }
+import ./grid { Square }
+import ./railway { Move, Rise, Shift }
 import ./valley { Positive }
 
 pub type Command =
   | lay(List<Move>)
   | undo(Positive)
   | clear
+  | shift(Square, Shift)
   | plan
   | profile
   | run
@@ -23,6 +25,7 @@ pub type Typo =
   | bad_rise(word: Text)
   | rise_on_ground(word: Text)
   | bad_count
+  | no_square(Shift)
   | no_file(command: Text)
 
 // A sign alone means one, and no sign means level.
@@ -63,6 +66,10 @@ pub fn cut_keyword(line: Str) -> (Text, Str) {
   (word.lower_ascii(), trimmed[word.size..].trim())
 }
 
+fn parse_shift(shift: Shift, line: Str) -> Command {
+  :shift(Square.from_name(cut_keyword(line).1) else fail Typo.no_square(shift), shift)
+}
+
 // A blank line lays no pieces.
 pub fn parse(line: Str) -> Command {
   lowered = line.lower_ascii()
@@ -72,6 +79,8 @@ pub fn parse(line: Str) -> Command {
     ["undo" | "u", count] =>
       :undo(Positive.of(count.to_int() else fail Typo.bad_count) else fail Typo.bad_count)
     ["clear"] => :clear
+    ["raise", ..] => parse_shift(:raise, line)
+    ["lower", ..] => parse_shift(:lower, line)
     ["plan" | "map"] => :plan
     ["profile"] => :profile
     ["run"] => :run

@@ -26,6 +26,20 @@ test "numbers that are out of range are typos" {
   expect parse(each("undo 0", "undo -1", "undo x", "undo 99999999999999999999")) fails :bad_count
 }
 
+expect parse(" RAISE \t b3 ") == :shift(Square { column: 1, row: 2 }, :raise)
+expect parse("lower Z99") == :shift(Square { column: 25, row: 98 }, :lower)
+expect parse("raise a01") == parse("raise A1")
+expect parse("raiseb3") fails :unknown("raiseb3")
+expect parse("s raise b3") fails :unknown("raise")
+
+test "raise and lower take just one square from A1 to Z99" {
+  shift = each(Shift.all)
+  rest = each("", "3", "B", "A0", "A100", "AA1", "B+3", "B-3", "B 3", "B3 2", "B3 B3", "é3", "[3")
+  expect parse("{shift.name} {rest}") fails :no_square(said) and said == shift
+}
+
+expect parse("raise A99999999999999999999") fails :no_square(:raise)
+
 test "moves read back as they're spelled" (moves: List<Move>) {
   expect parse(moves.map(move => spell(move)).join(" ")) == :lay(moves)
 }

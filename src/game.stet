@@ -2,11 +2,12 @@
 import io
 import ./command { Command }
 import ./disk
+import ./grid { Square }
 import ./logbook
 import ./plan
 import ./profile
 import ./puzzle { FaultyValley, Puzzle, TooManyValleys, is_fit_to_play, max_valleys, vet }
-import ./railway { Move, Railway, is_legal, is_meant_by, piece_before }
+import ./railway { Move, Railway, Shift, is_legal, is_meant_by, piece_before }
 import ./surveyor
 import ./train { wins }
 import ./valley { Valley }
@@ -171,6 +172,14 @@ fn Game.take_up(edit self, wanted: Int) -> Text {
   "Took up {wording.pieces(count)}.\n\n{@view()}"
 }
 
+fn Game.shift(edit self, square: Square, shift: Shift) -> Text {
+  piece = @puzzles[@current].railway.shift(square, shift) catch reason {
+    return "Can't {shift.name} {square.name()}: {wording.refusal(reason, @railway().valley)}."
+  }
+
+  "{wording.shifted(piece, shift)}\n\n{@progress()}"
+}
+
 fn Game.go_to(edit self, number: Int) -> Text {
   if not (1 <= number <= @puzzles.size) {
     return "There's no valley {number}. The last is {@puzzles.size}."
@@ -319,6 +328,7 @@ pub fn Game.answer(edit self, line: Str) -> Text? {
     :lay(moves) => @lay(moves)
     :undo(count) => @take_up(count)
     :clear => @take_up(@railway().pieces.size)
+    :shift(square, shift) => @shift(square, shift)
     :plan => @opening()
     :profile => profile.draw(@railway())
     :run => @inspection()

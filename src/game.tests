@@ -58,6 +58,35 @@ test "undo and clear take track up" {
   expect after([each("undo", "clear")]) == "There's no track to take up."
 }
 
+test "raise and lower say where the piece now is, and then show what a blank line would" {
+  expect after(["s b+1 b s", "raise b3"])
+    == "Raised the bridge on B3 to 7.\n\n{after(["s b+2 b-1 s", ""])}"
+  expect after(["t-1 s", "lower A3"]) == "Lowered the tunnel on A3 to 3.\n\n{after(["t-2 s", ""])}"
+  expect after(["b+1 s l l l b+2 s l s s s", "raise A3"])
+    == "Raised the bridge on A3 to 7.\n\n{after(["b+2 s l l l b+2 s l s s s", "run"])}"
+}
+
+test "a refused raise or lower is one line that says why, and changes nothing" {
+  (line, typed, why) = each(
+    ("s", "raise A3", "there's no bridge or tunnel there"),
+    ("b+1", "lower Z99", "there's no bridge or tunnel there"),
+    ("b+2", "raise A3", "it would rise by 3, and the limit is 2"),
+    ("b+1 b+1 s", "raise B3", "the next piece would fall by 3, and the limit is 2"),
+    ("t-1 t-1 s", "lower B3", "the next piece would rise by 3, and the limit is 2"),
+    ("b+1", "lower A3", "a bridge at 5 isn't above the ground, at 5"),
+    ("t-1", "raise A3", "a tunnel at 5 isn't below the ground, at 5"),
+    (winning_line, "lower B3", "the crossing would clear by 1, and it needs 2"),
+  )
+
+  expect after([line, typed]) == "Can't {typed}: {why}."
+  expect after([line, typed, "run"]) == after([line, "run"])
+}
+
+test "raise and lower reach only the valley that's being played" {
+  expect after(["b+1", "next", "b+1", "raise A1", "valley 1"]) == after(["b+1", "plan"])
+  expect after(["b+1", "next", "raise A3"]) == "Can't raise A3: there's no bridge or tunnel there."
+}
+
 test "each valley keeps its track" {
   expect after(["s", "next"]).starts_with("== Valley 2: Ledge ==")
   expect after(["s", "next", "s", "valley 1"]) == after(["s", "plan"])
@@ -117,6 +146,7 @@ test "each typo is explained" {
   expect after(["b+10"]) == `I can't read the slope in "b+10". Use one digit, as in b+1 or t-2.`
   expect after(["l+1"]) == `"l+1" can't have a slope: it follows the ground.`
   expect after(["undo 0"]) == "Say how many pieces to take up, as in: undo 3"
+  expect after(["lower"]) == "Say which square, as in: lower C2"
   expect after(["valley x"]) == `I don't understand "x" here. Type help for the commands.`
 }
 
@@ -138,6 +168,8 @@ test "help names every command" {
   expect after(["help"]).contains("\n  {word} ")
   expect command.parse(word) succeeds
 }
+
+expect after(["help"]).contains("\n  raise SQUARE, lower SQUARE\n")
 
 test "help explains files, with a valley that loads" {
   help = after(["help"])

@@ -3,7 +3,7 @@ import printf
 import system { FsError }
 import ./command { Typo }
 import ./puzzle { FaultyValley, TooManyValleys, max_valleys }
-import ./railway { Railway, Refusal }
+import ./railway { Piece, Railway, Refusal, Shift }
 import ./surveyor { Advice }
 import ./valley { Kind, Valley }
 import ./valley_file { Malformed }
@@ -19,6 +19,8 @@ pub const help = """
 
     undo [N]   take up the last piece, or the last N
     clear      take up all the track
+    raise SQUARE, lower SQUARE
+               move the bridge or tunnel there up or down by 1, as in: raise C2
     plan       show the valley's rules, and the line from above
     profile    show the line from the side, where x marks the other track
     run        show both, and run the train
@@ -106,6 +108,11 @@ pub fn refusal(reason: Refusal, valley: Valley) -> Text {
   }
 }
 
+pub fn shifted(piece: Piece, shift: Shift) -> Text {
+  verb = if shift == :raise { "Raised" } else { "Lowered" }
+  "{verb} the {piece.kind.name} on {piece.square.name()} to {piece.height}."
+}
+
 pub fn hint(advice: Advice) -> Text {
   match advice {
     :already_won => "The surveyor has nothing to add: this line wins."
@@ -124,6 +131,7 @@ pub fn typo(mistake: Typo) -> Text {
     :bad_rise(word) => "I can't read the slope in {quoted(word)}. Use one digit, as in b+1 or t-2."
     :rise_on_ground(word) => "{quoted(word)} can't have a slope: it follows the ground."
     :bad_count => "Say how many pieces to take up, as in: undo 3"
+    :no_square(shift) => "Say which square, as in: {shift.name} C2"
     :no_file(word) => "Say which file, as in: {word} valleys.txt"
   }
 }
