@@ -4,7 +4,7 @@ import system { FakeDisk }
 import ./atlas
 import ./command
 import ./game { Game }
-import ./railway { Move }
+import ./railway { Move, Shift }
 import ./samples { goat_line, goat_pass, old_quarry }
 
 with Fs, Disk, FileInfo, FileControl = FakeDisk.new()
@@ -137,6 +137,7 @@ type Step =
   | lay(Move)
   | hint
   | undo
+  | shift(Shift)
   | go_to(u8)
   | load(is_changed: Bool, has_solution: Bool, has_track: Bool)
 
@@ -152,6 +153,10 @@ test "whatever was played and loaded, a save loads in a new game as the same gam
         ask(edit game, advice.cut_last(':').1 else "")
       }
       :undo => ask(edit game, "undo")
+      :shift(shift) => {
+        // Early bridges and tunnels are on these squares.
+        ["A2", "B2", "A3", "B3"].map(square => ask(edit game, "{shift.name} {square}")).join("")
+      }
       :go_to(number) => ask(edit game, "valley {number % 11}")
       :load(is_changed, has_solution, has_track) => {
         var text = goat_pass.replace("stock 4", if is_changed { "stock 6" } else { "stock 4" })

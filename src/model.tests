@@ -96,6 +96,29 @@ pub fn fitting(valley: Valley, line: [Laid]) -> List<Choice> {
   choices.filter(choice => next_piece(valley, line, choice) is not none)
 }
 
+// The position of the bridge or tunnel on a square, or of the later if it has two.
+pub fn piece_to_shift(line: [Laid], x: Int, y: Int) -> Int? {
+  var found: Int? = none
+  for at, laid in line {
+    if (laid.x, laid.y) == (x, y) and laid.letter is "b" | "t" { found = at }
+  }
+
+  found
+}
+
+// Takes up the whole line, and lays it again with one piece higher by `step`. Returns none if a
+// rule forbids that.
+pub fn shifted(valley: Valley, line: [Laid], moved: Int, step: Int) -> List<Laid>? {
+  var again = List<Laid>()
+  for at, laid in line {
+    height = if at == moved { laid.height + step } else { laid.height }
+    choice = Choice { letter: laid.letter, rise: height - end_of(valley, again).height }
+    again.push(try next_piece(valley, again, choice))
+  }
+
+  again
+}
+
 pub fn is_at_summit(valley: Valley, line: [Laid]) -> Bool {
   last = line.last() else return false
   (last.x, last.y) == (valley.summit.column, valley.summit.row)

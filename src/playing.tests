@@ -6,6 +6,7 @@ import ./command
 import ./game { Game }
 import ./model { Choice, Laid }
 import ./railway { Railway }
+import ./samples { plain }
 import ./surveyor
 import ./valley { Valley }
 
@@ -221,4 +222,100 @@ test "the game agrees with the model on every refusal, position and verdict" {
       }
     }
   }
+}
+
+// Every reason that could truly be given for not moving piece `at` by `step`.
+fn true_shift_reasons(valley: Valley, line: [Laid], at: Int, step: Int) -> List<Text> {
+  piece = line[at]
+  height = piece.height + step
+  rise = height - model.end_of(valley, line[..at]).height
+  var reasons = true_reasons(valley, line[..at], Choice { letter: piece.letter, rise })
+  for later in line[at + 1..] {
+    gap = (height - later.height).abs()
+    if (later.x, later.y) == (piece.x, piece.y) and gap < valley.clearance {
+      reasons.push("the crossing would clear by {gap}, and it needs {valley.clearance}")
+    }
+  }
+
+  next = line.get(at + 1) else return reasons
+  limit = "and the limit is {valley.max_grade}"
+  if next.height > height + valley.max_grade {
+    reasons.push("the next piece would rise by {next.height - height}, {limit}")
+  }
+
+  if next.height < height - valley.max_grade {
+    reasons.push("the next piece would fall by {height - next.height}, {limit}")
+  }
+
+  reasons
+}
+
+// A new game, with the line typed in piece by piece.
+fn game_with(valley: Valley, line: [Laid]) -> Game {
+  var game = Game.new([valley])
+  for at, laid in line {
+    rise = laid.height - model.end_of(valley, line[..at]).height
+    choice = Choice { letter: laid.letter, rise: if laid.letter is "b" | "t" { rise } else { 0 } }
+    _ = game.answer(choice.word())
+  }
+
+  game
+}
+
+// Raises or lowers what's on each square of a line, and compares with laying it all again.
+fn expect_true_shifts(valley: Valley, line: [Laid]) {
+  before = game_with(valley, line)
+  for laid in line {
+    square = square_name(laid.x, laid.y)
+    for (word, done, opposite, step) in [
+      ("raise", "Raised", "lower", 1),
+      ("lower", "Lowered", "raise", -1),
+    ] {
+      var game = copy before
+      answer = ask(edit game, "{word} {square}")
+      at = model.piece_to_shift(line, laid.x, laid.y) else {
+        expect answer == "Can't {word} {square}: there's no bridge or tunnel there."
+        expect game == before
+        continue
+      }
+
+      if model.shifted(valley, line, at, step) is some(moved) {
+        var expected = game_with(valley, moved)
+        news = "{done} the {model.kind_of(moved[at].letter)} on {square} to {moved[at].height}."
+        expect game == expected and answer == "{news}\n\n{ask(edit expected, "")}"
+        _ = ask(edit game, "{opposite} {square}")
+      } else {
+        expect true_shift_reasons(valley, line, at, step)
+          .map(reason => "Can't {word} {square}: {reason}.")
+          .has(answer)
+      }
+
+      expect game == before
+    }
+  }
+}
+
+test "raise and lower agree with the model all along each valley's perfect line" {
+  valley = atlas.valleys[each(0..atlas.valleys.size)]
+  line = model.line_of(valley, good_line(valley).join(" "))
+  for size in 1..=line.size { expect_true_shifts(valley, line[..size]) }
+}
+
+// The route crosses itself four times, and each of its straights may be a bridge or a tunnel.
+test "raise and lower agree with the model on lines full of bridges and tunnels" (seed: u32) {
+  var rng = random.new(seed), valley = plain(), line = List<Laid>()
+  valley.max_grade = 1 + rng.below(3)
+  valley.clearance = 1 + rng.below(3)
+  for turn in "s s s s l l s l s s r r s s s r s r s s s".words() {
+    fits = model.fitting(valley, line).filter(choice => if turn == "s" {
+      choice.letter is not "l" | "r"
+    } else {
+      choice.letter == turn
+    })
+
+    choice = rng.choice(fits) else break
+    line.push(model.next_piece(valley, line, choice) else panic("the choice fits"))
+  }
+
+  expect_true_shifts(valley, line)
 }
