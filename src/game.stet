@@ -7,7 +7,9 @@ import ./logbook
 import ./plan
 import ./profile
 import ./puzzle { FaultyValley, Puzzle, TooManyValleys, is_fit_to_play, max_valleys, vet }
-import ./railway { Move, Railway, Shift, is_legal, is_meant_by, piece_before }
+import ./railway {
+  Move, Railway, Shift, can_shift, is_legal, is_meant_by, is_shifted, piece_before,
+}
 import ./surveyor
 import ./train { wins }
 import ./valley { Valley }
@@ -61,12 +63,19 @@ spec fn has_taken_up(before: Railway, after: Railway, count: Int) -> Bool {
     and after.pieces.size == max(before.pieces.size - count, 0)
 }
 
-// Only laying and taking up change the track, and just as asked.
+// The piece has moved, unless there's none or it would break a rule.
+spec fn has_shifted(before: Railway, after: Railway, square: Square, shift: Shift) -> Bool {
+  is_shifted(before, after, square, shift)
+    or (after.pieces == before.pieces and not can_shift(before, square, shift))
+}
+
+// Only laying, taking up, raising and lowering change the track, and just as asked.
 spec fn has_obeyed(before: Railway, after: Railway, wanted: Command) -> Bool {
   match wanted {
     :lay(moves) => has_laid(before, after, moves)
     :undo(count) => has_taken_up(before, after, count)
     :clear => after.pieces.is_empty()
+    :shift(square, shift) => has_shifted(before, after, square, shift)
     else => after.pieces == before.pieces
   }
 }
@@ -173,6 +182,9 @@ fn Game.take_up(edit self, wanted: Int) -> Text {
 }
 
 fn Game.shift(edit self, square: Square, shift: Shift) -> Text {
+  claim keeps_the_rest(old self, self) and @current == old @current
+  claim has_shifted((old self).railway(), @railway(), square, shift)
+
   piece = @puzzles[@current].railway.shift(square, shift) catch reason {
     return "Can't {shift.name} {square.name()}: {wording.refusal(reason, @railway().valley)}."
   }

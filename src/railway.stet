@@ -258,8 +258,55 @@ pub fn Railway.take_up(edit self, count: Size) {
   @pieces.truncate(@pieces.size - count)
 }
 
+spec fn is_shiftable(piece: Piece, square: Square) -> Bool {
+  piece.square == square and (piece.kind == :bridge or piece.kind == :tunnel)
+}
+
+// Piece `at` is the bridge or tunnel on the square, or the later of two.
+pub spec fn is_named(line: Railway, square: Square, at: Int) -> Bool {
+  0 <= at < line.pieces.size
+    and is_shiftable(line.pieces[at], square)
+    and every later in at + 1..line.pieces.size { not is_shiftable(line.pieces[later], square) }
+}
+
+// The lines differ only in the height of piece `at`, which is 1 more if it's raised, or else 1
+// less.
+spec fn has_moved(before: Railway, after: Railway, at: Int, shift: Shift) -> Bool {
+  after.valley == before.valley
+    and after.pieces.size == before.pieces.size
+    and every index, piece in before.pieces {
+      if index == at {
+        Piece { ..after.pieces[index], height: piece.height } == piece
+          and after.pieces[index].height - piece.height == if shift == :raise { 1 } else { -1 }
+      } else {
+        after.pieces[index] == piece
+      }
+    }
+}
+
+pub spec fn is_shifted(before: Railway, after: Railway, square: Square, shift: Shift) -> Bool {
+  any at in 0..before.pieces.size {
+    is_named(before, square, at) and has_moved(before, after, at, shift)
+  }
+}
+
+// This ranges over all the lines that Railway's claims allow.
+pub spec fn can_shift(line: Railway, square: Square, shift: Shift) -> Bool {
+  any after: Railway { is_shifted(line, after, square, shift) }
+}
+
 // Moves the bridge or tunnel that was laid last on a square, and returns it as it now stands.
 pub fn Railway.shift(edit self, square: Square, shift: Shift) -> Piece {
+  // It moves just the piece that's named, and is refused only if that would break a rule.
+  claim if succeeds { is_shifted(old self, self, square, shift) }
+  claim if succeeds {
+    any at, piece in @pieces { is_named(self, square, at) and piece == result }
+  }
+
+  claim if fails { not can_shift(old self, square, shift) }
+  claim if fails { self == old self }
+  claim every kind in Kind.all { @in_stock(kind) == (old self).in_stock(kind) }
+
   at = @pieces.find_last_where(piece => piece.square == square and piece.kind is :bridge | :tunnel)
     else fail Refusal.nothing_to_shift
   moved = Piece { ..@pieces[at], height: @pieces[at].height + shift.step }
@@ -276,6 +323,21 @@ pub fn Railway.shift(edit self, square: Square, shift: Shift) -> Piece {
 
   @pieces[at] = moved
   moved
+}
+
+// The opposite of a shift is never refused, and gives back the line that there was.
+pub proof fn shift_can_be_undone(
+  before: Railway,
+  after: Railway,
+  square: Square,
+  shift: Shift,
+  opposite: Shift,
+) {
+  require is_shifted(before, after, square, shift), opposite != shift
+  claim can_shift(after, square, opposite)
+  claim every back: Railway {
+    if is_shifted(after, back, square, opposite) { back == before }
+  }
 }
 
 spec fn is_within(move: Move, max_grade: Int) -> Bool {
