@@ -45,6 +45,15 @@ expect_text "Can't save games: it's a folder."
 echo 'load long' | "$PROGRAM" > out
 expect_text 'has track that fails at piece 4: it would rise by 4, and the limit is 1.'
 
+# A bridge in a viaduct down the whole of the largest map, and a million squares to choose from.
+viaduct=$(yes b | head -n 94 | tr '\n' ' ')
+valleys 1 4 "solution s s l l l b+1 l s l s\ntrack r s s b+1 $viaduct" > viaduct
+{ printf 'load viaduct\nraise A99\nraise A99\nlower A99\nraise '; yes A99 | head -n 1000000 | tr '\n' ' '; } | "$PROGRAM" > out
+expect_text 'Raised the bridge on A99 to 14.'
+expect_text "Can't raise A99: it would rise by 2, and the limit is 1."
+expect_text 'Lowered the bridge on A99 to 13.'
+expect_text 'Say which square, as in: raise C2'
+
 # The surveyor gives up on searches that would never end. Each takes about a second, and the time
 # allowed here leaves room for a busy machine.
 valleys 1 5 '' > unsolved
