@@ -119,7 +119,7 @@ If the steps run out, a hint says `The surveyor can't tell from here.`, and a va
 a valley's solution, the hint is its next piece.
 
 ## What's proved, and what's tested
-Proved, for any valley and any track that's laid or loaded in it:
+Proved, for any valley and any track that's laid, loaded, raised or lowered in it:
 - Track never climbs or falls faster than the limit.
 - Pieces that share a square cross at a right angle, with at least the required clearance.
 - The pieces used never exceed the stock.
@@ -130,14 +130,20 @@ Proved, for any valley and any track that's laid or loaded in it:
   rises by just what was asked.
 - A piece is refused only if it would break one of those rules. A refused piece leaves the track as
   it was, and taking up removes just the last pieces.
+- `raise` and `lower` move the square's bridge or tunnel, or the later of two, by just 1. The other
+  pieces and the stock stay as they were. They're refused only if there's no such piece or the line
+  would break one of those rules, and then the track stays as it was.
+- Lowering a piece that you've just raised, or raising one that you've just lowered, is never
+  refused, and gives back the line that you had.
 - The moves that fit are all those that the rules allow next, and no others.
 - The train's run is judged a win just when the line reaches the summit, and passes above itself
   after a loop of no more pieces than the train has cars.
 - What the engine meets at a crossing is worked out truly: which car, or how long the loop is, and
   how far above or below the car is.
 - A hint's piece is legal and keeps a win in reach, and a perfect line if one can still be had. A
-  hint's `undo` takes up the fewest pieces that allow any win. A hint says that the line wins, or
-  that the valley can't be won, only when that's so. All this holds however soon the work runs out.
+  hint's `undo` takes up the fewest pieces that allow any win by laying more, though a `raise` or
+  `lower` might save you some. A hint says that the line wins, or that the valley can't be won, only
+  when that's so. All this holds however soon the work runs out.
 - A line that wins is always told so, and track that follows a solution gets its next piece.
 - Nothing that you type but `load` changes a valley's rules or solution, or the track in another
   valley.
@@ -150,9 +156,9 @@ Proved, for any valley and any track that's laid or loaded in it:
 - The pieces that are listed for a line when it's saved are never refused in that valley, and lay
   the same line again. Writing them as text and reading them back are only tested.
 - Once a line has been read, its pieces are laid in order up to the first that breaks a rule,
-  `undo` and `clear` take up just what was asked, and a typo or any other command but `load` leaves
-  the track alone. Only `valley`, `next` and `load` take you to another valley, and no command but
-  `quit` ends the game.
+  `undo` and `clear` take up just what was asked, `raise` and `lower` do as above, and a typo or any
+  other command but `load` leaves the track alone. Only `valley`, `next` and `load` take you to
+  another valley, and no command but `quit` ends the game.
 - A valley is rated solved just when its line wins, and perfect just when the engine passes
   above the last car.
 
@@ -166,6 +172,8 @@ Only tested:
 - That what you're told is true. Random play in every valley compares the status with its `Fits:`,
   the refusals, the log, the photograph and the verdict with a plain model, which shares no code
   with the game. The briefing is checked on generated numbers.
+- What `raise` and `lower` answer, and the reason for a refusal. They're compared with that model on
+  every square of a perfect line in each valley, and of generated lines that cross themselves.
 - That the plan and the profile show the true heights and track. They're read back for a sample of
   the lines in every valley, again with the valleys raised by 60, in generated valleys at any
   height, and on the largest map.
