@@ -119,53 +119,61 @@ If the steps run out, a hint says `The surveyor can't tell from here.`, and a va
 a valley's solution, the hint is its next piece.
 
 ## What's proved, and what's tested
-Proved, for any valley and any track that's laid, loaded, raised or lowered in it:
+These are proved for any valley, and any track that's laid, loaded, raised or lowered in it.
+
+The rules of track:
 - Track never climbs or falls faster than the limit.
 - Pieces that share a square cross at a right angle, with at least the required clearance.
-- The pieces used never exceed the stock.
-- The pieces in stock are exactly those that aren't in the line.
+- The pieces used never exceed the stock, and those in stock are exactly those not in the line.
 - The track is one unbroken line from the station, inside the valley, with bridges above the
   ground, tunnels below it and all else on it. It goes no further once it's on the summit.
-- A move lays the piece that it names: a left curve turns left on the map, and a bridge or a tunnel
-  rises by just what was asked.
-- A piece is refused only if it would break one of those rules. A refused piece leaves the track as
-  it was, and taking up removes just the last pieces.
+
+Commands:
+- You get the piece that you ask for: a left curve turns left on the map, and a bridge or a tunnel
+  rises by just what you said.
+- Pieces are laid in order, up to the first that would break a rule of track. That piece changes
+  nothing, and no piece is refused for any other reason.
+- The moves that fit are all those that the rules allow next, and no others.
+- `undo` and `clear` take up just what you ask.
 - `raise` and `lower` move the square's bridge or tunnel, or the later of two, by just 1. The other
   pieces and the stock stay as they were. They're refused only if there's no such piece or the line
-  would break one of those rules, and then the track stays as it was.
+  would break a rule of track, and then nothing changes.
 - Lowering a piece that you've just raised, or raising one that you've just lowered, is never
   refused, and gives back the line that you had.
-- The moves that fit are all those that the rules allow next, and no others.
-- The train's run is judged a win just when the line reaches the summit, and passes above itself
-  after a loop of no more pieces than the train has cars.
-- What the engine meets at a crossing is worked out truly: which car, or how long the loop is, and
-  how far above or below the car is.
-- A hint's piece is legal and keeps a win in reach, and a perfect line if one can still be had. A
-  hint's `undo` takes up the fewest pieces that allow any win by laying more, though a `raise` or
-  `lower` might save you some. A hint says that the line wins, or that the valley can't be won, only
-  when that's so. All this holds however soon the work runs out.
-- A line that wins is always told so, and track that follows a solution gets its next piece.
-- Nothing that you type but `load` changes a valley's rules or solution, or the track in another
-  valley.
-- Any valley that a load adds or changes has a perfect line, and can't be climbed head on. Each name
-  keeps its number, and a valley that wasn't read from the file is left alone.
-- A load changes nothing unless it answers `Loaded`.
-- A valley passes its check only with just the track and solution that were read for it, and only if
-  it doesn't differ from a built-in valley of its name. It's said to have no perfect line, or to be
-  climbable head on, only when that's so.
-- The pieces that are listed for a line when it's saved are never refused in that valley, and lay
-  the same line again. Writing them as text and reading them back are only tested.
-- Once a line has been read, its pieces are laid in order up to the first that breaks a rule,
-  `undo` and `clear` take up just what was asked, `raise` and `lower` do as above, and a typo or any
-  other command but `load` leaves the track alone. Only `valley`, `next` and `load` take you to
-  another valley, and no command but `quit` ends the game.
-- A valley is rated solved just when its line wins, and perfect just when the engine passes
-  above the last car.
+- Apart from the commands above, only `load` changes your track. A typo changes nothing.
+- Only `load` changes a valley's rules or solution, or the track in another valley.
+- Only `valley`, `next` and `load` take you to another valley, and no command but `quit` ends the
+  game.
 
-The proofs cover the height map, the stock, the compass, the station's place and the summit test
-too. They are about calls that return, so they don't rule out a crash or a slow hint. They stop at
-values: reading what you type, reading and writing files, choosing what to show, and turning it into
-words and drawings are only tested.
+Winning:
+- A line wins just when it reaches the summit, and passes above itself after a loop of no more
+  pieces than the train has cars.
+- A valley is rated solved just when its line wins, and perfect just when it wins with the engine
+  passing above the last car.
+- What the engine meets at a crossing is worked out truly: which car, and how far above or below it
+  is, or else how long the loop is.
+
+Hints, however soon the surveyor's work runs out:
+- A hint's piece is legal and keeps a win in reach, and a perfect line if one can still be had.
+- A hint's `undo` takes up the fewest pieces that allow any win by laying more, though a `raise` or
+  `lower` might save you some.
+- A hint says that your line wins just when it does, and that the valley can't be won only when
+  that's so.
+- If the surveyor is given a solution that your track follows, the hint is its next piece.
+
+Loading and saving:
+- Any valley that a load adds or changes has a perfect line, and can't be climbed head on.
+- Each listed name keeps its number, and a load changes nothing unless it answers `Loaded`.
+- The check of a file's valley refuses one that differs from the built-in valley of its name. One
+  that passes has just the track and solution that were read for it.
+- That check finds that a valley has no perfect line, or can be climbed head on, only when that's so.
+- Adding a file's valleys to the list leaves the other valleys and their track alone.
+- The pieces that a save lists for a line are never refused in that valley, and lay the same line
+  again.
+
+The proofs don't rule out a crash or a slow hint. They don't cover reading what you type, reading
+and writing files, or the words and drawings that you're shown. And for hints, loads and saves, they
+cover the steps above, but not all the code that joins those steps.
 
 Only tested:
 - The reading of commands, and what each one prints, including the list of valleys and the farewell.
@@ -179,11 +187,13 @@ Only tested:
   height, and on the largest map.
 - That every built-in valley has a perfect line and can't be climbed head on, and that its rules,
   stock and ground haven't changed.
+- That `hint` gives the surveyor your track and your valley's solution.
 - That the surveyor settles what it should. A test counts the steps of all the lines in each
   built-in valley, to show that no hint there can run out. How long the steps take was measured
   by hand.
-- The form of a file and its limits, the order of refusals, that a sound file is loaded with its
-  track, which old track stays, and where a load takes you.
+- The form of a file and its limits, and the order of refusals.
+- That a sound file is loaded, that the game then holds just its valleys and track beside those that
+  you had, which old track stays, and where a load takes you.
 - That a save loads in a new game as the same game, after generated play and at the largest size,
   and that a refused save leaves the file alone, wherever the disk fails.
 - That the built program answers promptly, and survives long or damaged input (test/play.sh and
