@@ -40,3 +40,56 @@ None of these breaks the spec or the notes, and most are deliberate. Those that 
    its save took as long to load.
 7. **Should the profile be wider from row 10 on?** Its squares' names run together there, as in
    `S  A11B11C11C10B10`. No built-in valley has that many rows.
+
+## 2027-01-07, at c164de0
+A second review of the same code, where the first didn't look. **One small bug, which loses nothing.**
+
+### Bug: a refused save can give a false reason
+- **Input:** `(ulimit -f 1; echo 'save w' | tmp/main) | tail -n 2`, so the system limits a file's size.
+- **Right answer:** `Can't save w: ` and the true reason, such as that the system won't allow a file
+  that large. The ticket for saving asks for why. This save has 2,449 bytes, and no save reaches 2 MB.
+- **What it did:** `Can't save w: it's larger than 2 MB.` An existing file is left as it was, and the
+  game goes on. Only a player with such a limit would see this.
+
+### What I tried, with the built game
+- Denied files, as root without its right to override permissions: files and folders that are
+  read-only or write-only. Each answer was true, and a refused save left the file alone.
+- Saves with an error injected into their system calls, and 300 games killed while saving over and
+  over. The file was always whole. After an error, `Saved` and `Can't save` each told which it held.
+- A real terminal, with erasing, arrow keys, Ctrl-D, Ctrl-C, a resize, and a stop and resume. Also
+  pipes, devices and hard links as FILE, closed input and full output.
+- The drawings of 6,300 lines in 300 generated valleys, read back against a model of my own: the plan's
+  rails and marks, the profile, the log and 909 photographs. 866 crossings were on the summit's square.
+- 3,750 loads in 150 sittings, of files with names in common, look-alike names, changed valleys and a
+  faulty last valley. After each, the save and the current valley matched my model.
+- Obeying every hint, from 200 random starts in the built-in valleys. Each won, with at most one `undo`.
+- A hunt for the surveyor's slowest search, in 1,076 valleys. The worst took 0.74 seconds of processor
+  time, of the two that are allowed.
+
+### For the owner to decide
+The seven choices above still stand. These are new, and none breaks the spec or the notes.
+
+8. **Should a FILE that isn't UTF-8 be refused?** On a Latin-1 terminal, `save café` and `save cafè`
+   both write to `caf�`, so the second replaces the first. An existing `naïve` can't be loaded there:
+   `there's no such file or folder`. README.md does say that the game reads UTF-8.
+9. **Should `load` refuse a named pipe, as `save` does?** After `mkfifo p`, `load p` waits in silence
+   until something writes to it. Getting out by Ctrl-C ends the game, and drops any unsaved track.
+10. **Should a hint offer a plain win when it can't settle a perfect one?** NOTES.md says that it
+    doesn't. With 20 straights and 20 curves in stock, 69 of 214 lines that were one piece from a
+    plain win got `The surveyor can't tell from here.` So does this one, where `r` wins:
+
+        valley Near
+        story x
+        grade 3
+        clearance 2
+        cars 6
+        stock 20 20 9 9
+        station 2 0
+        summit A3
+        ground 3 2 7 5 5
+        ground 3 6 2 1 7
+        ground 7 6 4 1 6
+        ground 7 5 2 2 7
+        ground 1 6 5 5 2
+        solution r t+1 l t-3 l l s s
+        track s r s s l l s r r r b+3 b+3 r
