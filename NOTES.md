@@ -1,7 +1,7 @@
 # Notes
 
 ## Open questions
-- **Should a hint ever suggest `raise` or `lower`?** In the first case of the ticket that added them, the hint is `Try: undo 1`, though `raise B3` then leads to a win with nothing taken up. The program follows that case: the surveyor only lays and takes up, and rule 9 says so. So it can have you take up track that a raise would have saved.
+None.
 
 ## Rules that must always hold
 1. Track never climbs or falls faster than the valley's limit.

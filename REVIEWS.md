@@ -1,4 +1,6 @@
 # Reviews
+The owner has since settled the ten choices below. Numbers 1, 8 and 9 are changed, and the rest stay
+as built.
 
 ## 2027-01-07, at d01b32f
 **No bug found.**
