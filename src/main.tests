@@ -306,3 +306,57 @@ test "a lowered bridge is saved, and can be raised in another sitting" with scen
     )
   })
 }
+
+test "a new game warns before it replaces an earlier game's save" with scenarios {
+  with_game(() => {
+    expect_sitting(
+      "s s l l l b+1 l s s\nsave w\nnext\ns t\nsave w\n",
+      ["Saved 8 valleys to w.", "Saved 8 valleys to w."],
+      "76f41696",
+    )
+    expect_sitting(
+      "s\nsave w\nload w\nvalleys\n",
+      ["Can't save w: it already exists. Save again to replace it.", "1. Pigtail Knoll (perfect)"],
+      "ccb804fe",
+    )
+    expect_sitting(
+      "load w\nundo\nsave w\nclear\nload w\n",
+      ["Loaded 8 valleys from w.", "Saved 8 valleys to w."],
+      "c7a0c415",
+    )
+  })
+}
+
+test "a refused load doesn't count as loading, and each file gets its own warning" with scenarios {
+  with_game(() => {
+    write_file("notes.txt", "Buy more track.\n")
+    write_file("empty.txt", "")
+    expect_sitting(
+      "s s\nload notes.txt\nsave notes.txt\nsave empty.txt\nload notes.txt\nl\nsave notes.txt\n"
+        + "clear\nload notes.txt\nload empty.txt\n",
+      [
+        "Can't save notes.txt: it already exists. Save again to replace it.",
+        "Can't save empty.txt: it already exists. Save again to replace it.",
+        "Saved 8 valleys to notes.txt.",
+      ],
+      "ea5ca316",
+    )
+  })
+}
+
+const goats_in_play = "{goat_pass.replace("ground 1 4 3 5\n", "")}solution {goat_line}\ntrack s s\n"
+
+test "the warning goes by the name as typed" with scenarios {
+  with_game(() => {
+    write_file("goats.txt", goats_in_play)
+    expect_sitting(
+      "load goats.txt\nl\nsave ./goats.txt\nload goats.txt\nsave goats.txt\nsave ./goats.txt\n",
+      [
+        "Can't save ./goats.txt: it already exists. Save again to replace it.",
+        "Saved 9 valleys to goats.txt.",
+        "Saved 9 valleys to ./goats.txt.",
+      ],
+      "385d4ebe",
+    )
+  })
+}
