@@ -1,4 +1,5 @@
 // Loads files into a game and saves it, on a fake disk.
+import file_details
 import io
 import system { FakeDisk }
 import ./atlas
@@ -193,4 +194,71 @@ test "wherever the disk fails, the answer says which file is there" {
   Fs.failing_changes = [each(0..12)]
   answer = ask(edit game, "save g")
   expect io.read_text("g") == if answer.starts_with("Saved ") { io.read_text("new") } else { "old" }
+}
+
+// Three names of one file, and one of another.
+table Name | typed: Str | file: Str {
+  plain    | "w"        | "w"
+  dotted   | "./w"      | "w"
+  linked   | "link"     | "w"
+  other    | "W"        | "W"
+}
+
+type FileStep =
+  | new_game
+  | play
+  | load(Name)
+  | save(Name)
+  | save_on_full_disk(Name)
+  | write_elsewhere(Name, is_valley: Bool)
+  | remove_elsewhere(Name)
+
+test "a game replaces a file only under a name that it has loaded, saved or warned of" (
+  steps: List<FileStep>,
+) {
+  file_details.make_symlink("w", "link")
+  var game = Game.new(atlas.valleys), seen = Set<Name>()
+  for step in steps {
+    var expected_files = copy Fs.files
+    match step {
+      :new_game => {
+        game = Game.new(atlas.valleys)
+        seen = Set()
+      }
+      :play => _ = ask(edit game, "s")
+      :load(name) => if ask(edit game, "load {name.typed}").starts_with("Loaded ") {
+        seen.add(name)
+      }
+      :save(name) | :save_on_full_disk(name) => {
+        Fs.free_bytes = if step is :save(_) { 1_000_000 } else { 0 }
+        view = game.opening()
+        answer = ask(edit game, "save {name.typed}")
+        expect game.opening() == view
+        if expected_files.has(name.file) and not seen.has(name) {
+          expect answer == "Can't save {name.typed}: it already exists. Save again to replace it."
+          seen.add(name)
+        } else if step is :save(_) {
+          expect answer.starts_with("Saved ")
+          expect Fs.files[name.file].starts_with("valley Pigtail Knoll\n")
+          expected_files[name.file] = Fs.files[name.file]
+          seen.add(name)
+        } else if answer.starts_with("Saved ") {
+          // The file needed no change.
+          expect Fs.files[name.file].starts_with("valley Pigtail Knoll\n")
+        } else {
+          expect answer == "Can't save {name.typed}: the disk is full."
+        }
+      }
+      :write_elsewhere(name, is_valley) => {
+        expected_files[name.file] = copy (if is_valley { goat_pass } else { "" }).bytes
+        Fs.files[name.file] = expected_files[name.file]
+      }
+      :remove_elsewhere(name) => {
+        _ = expected_files.swap_remove(name.file)
+        io.remove("./{name.file}")
+      }
+    }
+
+    expect Fs.files == expected_files
+  }
 }
