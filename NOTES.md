@@ -14,9 +14,10 @@ None.
 8. What I'm told and shown is what the rules use, and "Fits:" lists every legal move and no other.
 9. A hint never leads me away from a win, and never has me take up more than I must for one, short of raising or lowering a piece. The surveyor never guesses: if its work runs out, it says that it can't tell, which never happens in a built-in valley.
 10. Loaded track obeys every rule, and a refused load changes nothing.
-11. What I save always loads in a new game, with the same valleys and track. A refused save leaves the file as it was.
+11. What I save always loads in a new game, with the same valleys and track. A refused save leaves the file and my track as they were.
 12. `raise` and `lower` move only the piece that I name, and by just 1. The other pieces and the stock stay as they were. They're refused if the line would then break a rule, and a refusal changes nothing.
 13. Lowering a piece that I've just raised, or raising one that I've just lowered, gives me back the line that I had.
+14. Without first warning me, `save` never replaces a file that this game hasn't loaded or saved.
 
 ## Other rules
 - Passing above any of the train's cars wins, and the grade limit holds downhill too.
@@ -34,7 +35,9 @@ None.
 - A hint aims for a perfect line if one can still be had from the track as it is, and otherwise for any win. If the surveyor can't settle whether a perfect line is left, it can't tell, even if some other win is near.
 - When track passes over or under the summit, the plan marks it with ▲ above and to the left, or on the track's own row if a crossing's heights are in the way.
 - The plan's squares widen if a crossing's heights need more than five characters. No valley in the atlas has such a crossing.
-- All valleys are open from the start. Each keeps its track during a sitting, and counts as solved for as long as that track wins. Nothing is saved or loaded unless I ask, and `save` replaces a file without asking.
+- All valleys are open from the start. Each keeps its track during a sitting, and counts as solved for as long as that track wins. Nothing is saved or loaded unless I ask.
+- A save that's refused for another reason doesn't count as saving, or as the warning. The warning comes before a full disk or a read-only file is noticed.
+- A link to an ordinary file gets the warning too. A save to a link that leads nowhere creates the file that it names.
 - If a disk fails just after a save has replaced the file, and the new file reads back whole, the game says that it's saved. A power cut could then still bring back the old one.
 - A file may have 2 MB, which is 2,097,152 bytes.
 - Every name in a file is taken as written, so `Valley 1: Pigtail Knoll` names a new valley.

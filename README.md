@@ -46,7 +46,7 @@ right, and a crossing has both heights.
 | `hint` | learn the next piece, or how many to take up |
 | `valleys`, `valley 3`, `next` | list the valleys, or go to another |
 | `load FILE` | add the valleys in a file, with their track |
-| `save FILE` | write every valley and its track to a file, replacing what it held |
+| `save FILE` | write every valley and its track to a file |
 | `help`, `quit` | see this list, or stop |
 
 Each piece fills one square, and its height may differ from the one before by the valley's limit at
@@ -107,6 +107,11 @@ allowed there. After that, the first faulty valley is named, with the first of t
 
 `save` writes every listed valley in the same form, with any solution and always a `track` line.
 Load that file in a new game to carry on. If it can't save, it leaves the file as it was.
+
+If the file exists, and this game has neither loaded nor saved it, `save` leaves it alone and warns
+you. Any later save to that name replaces it. A refused load doesn't count, and names go as typed,
+so `w` and `./w` are two. There's no warning if something else changes a file after this game has
+loaded it, saved it or warned of it.
 
 ## The surveyor
 The surveyor gets 1,000,000,000 steps of work for each hint, and as many for each valley that it

@@ -1,4 +1,5 @@
 // The only module that opens files.
+import file_details
 import io
 import system
 
@@ -9,9 +10,28 @@ fn path_of(file: Str) -> Path { system.any_path(file) }
 
 pub fn read(file: Str) -> List<u8> { io.read(path_of(file), max_file_bytes) }
 
-// Replaces the file in one step, so it never holds a part of the text.
-pub fn save(file: Str, text: Str) {
-  io.save(path_of(file), text) catch error {
+// Fails with :exists if there's an ordinary file, even one that appears in the meantime.
+fn create(path: Path, text: Str) {
+  // A link may lead to a name that's free.
+  io.save_new(file_details.resolve_link(path), text) catch io.Error { reason: :exists, .. } {
+    fail io.error(path, match io.stat(path)?.kind {
+      :file | none => :exists
+      :folder => :is_folder
+      else => :not_file
+    })
+  }
+}
+
+// Writes the file in one step, so it never holds a part of the text.
+pub fn save(file: Str, text: Str, may_replace: Bool) {
+  path = path_of(file)
+
+  // These can only name a folder, but io.save_new would take `w/` for the file `w`.
+  if file.split('/').last() is "" | "." | ".." { fail io.error(path, :invalid) }
+
+  {
+    if may_replace { io.save(path, text) } else { create(path, text) }
+  } catch error {
     // A disk can fail just after that step, as the folder is synced. The old file is gone by then,
     // so a refusal would be untrue.
     if not (error.reason is :other | :full and holds(file, text)) { fail error }

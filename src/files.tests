@@ -25,6 +25,11 @@ fn game_with(contents: Str) -> Game {
   game
 }
 
+// Games may differ in the files that they've used, and still be the same to play.
+fn plays_the_same(first: Game, second: Game) -> Bool {
+  first.puzzles == second.puzzles and first.current == second.current
+}
+
 // The lines of the list that follow the built-in valleys.
 fn added(edit game: Game) -> Text { ask(edit game, "valleys").lines()[8..].join("\n") }
 
@@ -127,7 +132,7 @@ test "a save has every valley, with any solution and always a track line" {
   _ = ask(edit game, "s s")
   before = game
   expect ask(edit game, "save My Game") == "Saved 10 valleys to My Game."
-  expect game == before
+  expect plays_the_same(game, before)
 
   saved = io.read_text("My Game")
   expect saved.starts_with("valley Pigtail Knoll\n") and saved.count("\ntrack\n") == 9
@@ -172,14 +177,16 @@ test "whatever was played and loaded, a save loads in a new game as the same gam
   var fresh = Game.new(atlas.valleys)
   expect ask(edit fresh, "load g").starts_with("Loaded ")
   expect ask(edit fresh, "valley 1") == ask(edit game, "valley 1")
-  expect fresh == game
+  expect plays_the_same(fresh, game)
 }
 
 test "a save that's refused says why, and leaves the file as it was" {
   var game = Game.new(atlas.valleys)
   io.save("g", "old")
   expect ask(edit game, "save none/g") == "Can't save none/g: there's no such file or folder."
+  expect ask(edit game, "save g/") == "Can't save g/: that isn't a name that a file can have."
   Fs.free_bytes = 100
+  expect ask(edit game, "save g") == "Can't save g: it already exists. Save again to replace it."
   expect ask(edit game, "save g") == "Can't save g: the disk is full."
   Fs.denied = ["g"]
   expect ask(edit game, "save g") == "Can't save g: permission is denied."
@@ -190,10 +197,16 @@ test "a save that's refused says why, and leaves the file as it was" {
 test "wherever the disk fails, the answer says which file is there" {
   var game = Game.new(atlas.valleys)
   _ = ask(edit game, "save new")
-  io.save("g", "old")
+  if each(false, true) {
+    io.save("g", "old")
+    expect ask(edit game, "save g").ends_with("Save again to replace it.")
+  }
+
+  before = Fs.files.get("g")
   Fs.failing_changes = [each(0..12)]
   answer = ask(edit game, "save g")
-  expect io.read_text("g") == if answer.starts_with("Saved ") { io.read_text("new") } else { "old" }
+  expect Fs.files.get("g")
+    == if answer.starts_with("Saved ") { Fs.files.get("new") } else { before }
 }
 
 // Three names of one file, and one of another.

@@ -17,7 +17,12 @@ import ./valley_file { Entry, Malformed }
 import ./wording
 
 // Each valley keeps its track while the player is in another.
-pub type Game { puzzles: List<Puzzle>, current: Size } where current < puzzles.size
+pub type Game {
+  pub readonly puzzles: List<Puzzle>,
+  pub readonly current: Size,
+  // The names, as typed, that this game has loaded, saved or warned of. A save may replace these.
+  known_files: Set<Text> = Set(),
+} where current < puzzles.size
 
 pub fn Game.new(valleys: [Valley]) -> Game {
   require not valleys.is_empty()
@@ -297,6 +302,7 @@ fn Game.load(edit self, file: Str) -> Text {
   {
     entries = valley_file.parse(disk.read(file))
     @add(entries)
+    @known_files.add(file)
     "Loaded {wording.valleys(entries.size)} from {name}.\n\n{@opening()}"
   } catch refusal {
     why: Text = match refusal {
@@ -310,12 +316,15 @@ fn Game.load(edit self, file: Str) -> Text {
   }
 }
 
-fn Game.save(self, file: Str) -> Text {
+fn Game.save(edit self, file: Str) -> Text {
   name = wording.file_name(file)
-  disk.save(file, valley_file.write(@puzzles.map(puzzle => puzzle.entry()))) catch error {
+  text = valley_file.write(@puzzles.map(puzzle => puzzle.entry()))
+  disk.save(file, text, may_replace: @known_files.has(file)) catch error {
+    if error.reason == :exists { @known_files.add(file) }
     return "Can't save {name}: {wording.file_trouble(error.reason)}."
   }
 
+  @known_files.add(file)
   "Saved {wording.valleys(@puzzles.size)} to {name}."
 }
 

@@ -170,6 +170,7 @@ test "help names every command" {
 }
 
 expect after(["help"]).contains("\n  raise SQUARE, lower SQUARE\n")
+expect after(["help"]).contains("you get a warning first")
 
 test "help explains files, with a valley that loads" {
   help = after(["help"])

@@ -93,9 +93,9 @@ test "a saved game is taken up again in another sitting" with scenarios {
     write_file("goats.txt", "{goat_pass}solution {goat_line}\n")
     write_file("Game.txt", "# An older game\n")
     expect_sitting(
-      "s s l l l b+1 l s s\nnext\ns s l\nload goats.txt\ns s l\nsave Game.txt\n",
-      ["Saved 9 valleys to Game.txt."],
-      "41f8b940",
+      "s s l l l b+1 l s s\nnext\ns s l\nload goats.txt\ns s l\nsave Game.txt\nsave Game.txt\n",
+      ["Can't save Game.txt: it already exists.", "Saved 9 valleys to Game.txt."],
+      "02d12a10",
     )
     expect_sitting(
       "valley 3\ns\nload Game.txt\nvalleys\nvalley 9\nhint\nvalley 3\n",

@@ -27,7 +27,9 @@ pub const help = """
     hint       ask the surveyor what to do next
     valleys    list the valleys. Go to one with: valley N, or next
     load FILE  add the valleys in a file, with their track
-    save FILE  write every valley and its track to a file, replacing what it held
+    save FILE  write every valley and its track to a file. If the file exists, and
+               this game hasn't loaded or saved it, you get a warning first.
+               Save again to replace it
     quit       stop playing
 
   On the plan, an empty square shows the height of its ground. The height of
@@ -141,6 +143,7 @@ pub fn file_name(file: Str) -> Text { printf.replace_control_chars(file) }
 pub table file_trouble(reason: FsError) -> Str {
   :missing or :not_folder => "there's no such file or folder"
   :denied or :read_only   => "permission is denied"
+  :exists                 => "it already exists. Save again to replace it"
   :is_folder              => "it's a folder"
   :not_file               => "it isn't an ordinary file"
   :invalid                => "that isn't a name that a file can have"
