@@ -392,3 +392,28 @@ test "a file that appears in the middle of a first save isn't replaced" with sce
     }
   })
 }
+
+test "names that aren't UTF-8 are refused, and can't be taken for each other" with scenarios {
+  with_game(() => {
+    typed = concat(["save caf", [u8(0xe9)], "\nsave caf", [u8(0xe8)], "\nload caf", [u8(0xe9)]])
+    why = "caf\u{fffd}: its name has a character that can't be read.\n\n"
+    expect run_command("", input: typed).stdout
+      .ends_with("Can't save {why}Can't save {why}Can't load {why}")
+    expect read_file("caf\u{fffd}") is none
+  })
+}
+
+test "a name with the replacement character is refused before any other reason" with scenarios {
+  with_game(() => {
+    expect_sitting(
+      "s s\nsave caf\u{fffd}\nload caf\u{fffd}\nsave nowhere/\u{fffd}\nsave café\ns\nload café\n",
+      [
+        "Can't save caf\u{fffd}: its name has a character that can't be read.",
+        "Can't load caf\u{fffd}: its name has a character that can't be read.",
+        "Can't save nowhere/\u{fffd}: its name has a character that can't be read.",
+        "Loaded 8 valleys from café.",
+      ],
+      "d085f555",
+    )
+  })
+}
