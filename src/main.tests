@@ -1,7 +1,9 @@
 // These tests run the real main on a simulated machine.
 import crc
 import file_details
+import io
 import sim
+import system
 import server/scenarios { check_concurrent, read_file, run_command, write_file }
 import ./plan
 import ./railway { Railway }
@@ -415,5 +417,39 @@ test "a name with the replacement character is refused before any other reason" 
       ],
       "d085f555",
     )
+  })
+}
+
+type HighByte = u8 where it >= 0x80
+type NameChar = Char where it is not '\0' | '\n' | '/'
+
+// In a Path, a few private-use characters stand in for the bytes that aren't UTF-8.
+type NamePart = character(NameChar) | byte(HighByte) | stand_in(HighByte)
+type NameParts = List<NamePart> where it.size <= 8
+
+fn NamePart.bytes(self) -> List<u8> {
+  match self {
+    :character(character) => concat(["{character}"])
+    :byte(byte) => [byte]
+    :stand_in(byte) => concat([system.decode_file_name([byte])])
+  }
+}
+
+test "whatever bytes are typed, load and save use the file of just that name, or refuse it" (
+  parts: NameParts,
+) with scenarios {
+  with_game(() => {
+    name = concat(["<", parts.flat_map(part => part.bytes()), ">"])
+    is_readable = name.utf8() is some(text) and not text.contains("\u{fffd}")
+    refusal = "its name has a character that can't be read.\n\n"
+    io.make_folders("saves")
+    saved = run_command("", input: concat(["save saves/", name])).stdout
+    written = io.list_names("saves").map(listed => system.raw_name_bytes(listed))
+    expect if is_readable { written == [name] } else { written == [] and saved.ends_with(refusal) }
+
+    io.make_folders("loads")
+    io.save("loads/{system.decode_file_name(name)}", goat_pass)
+    loaded = run_command("", input: concat(["load loads/", name])).stdout
+    expect if is_readable { loaded.contains("Loaded 1 valley") } else { loaded.ends_with(refusal) }
   })
 }
