@@ -6,7 +6,14 @@ import system
 const max_file_bytes = 2 * 1024 * 1024
 
 // The player types the name, and may choose any file of theirs.
-fn path_of(file: Str) -> Path { system.any_path(file) }
+fn path_of(file: Str) -> Path {
+  // Unless they're escaped, a Path takes a few private-use characters for other bytes.
+  path = system.any_path(system.decode_file_name(file))
+
+  // Any typed byte that isn't UTF-8 has become this character, so the name that was meant is lost.
+  if file.contains("\u{fffd}") { fail io.error(path, :not_utf8) }
+  path
+}
 
 pub fn read(file: Str) -> List<u8> { io.read(path_of(file), max_file_bytes) }
 

@@ -147,6 +147,7 @@ pub table file_trouble(reason: FsError) -> Str {
   :is_folder              => "it's a folder"
   :not_file               => "it isn't an ordinary file"
   :invalid                => "that isn't a name that a file can have"
+  :not_utf8               => "its name has a character that can't be read"
   :too_large              => "it's larger than 2 MB"
   :full                   => "the disk is full"
   :busy or :changed       => "another program is using it"
