@@ -34,10 +34,16 @@ printf 'load games/first\nsave %s/second\n' "$PWD" | "$PROGRAM" > out
 expect_text "Saved 99 valleys to $PWD/second."
 cmp games/first second
 
+# Nothing ever opens the other end of this pipe.
+mkfifo pipe
+printf 'load pipe\nsave pipe\n' | timeout 20 "$PROGRAM" > out || echo 'The game hung.' >> out
+expect_text "Can't load pipe: it isn't an ordinary file."
+expect_text "Can't save pipe: it isn't an ordinary file."
+
 echo >> full
 printf 'load full\nload /dev/zero\nsave games\n' | "$PROGRAM" > out
 expect_text "Can't load full: it's larger than 2 MB."
-expect_text "Can't load /dev/zero: "
+expect_text "Can't load /dev/zero: it isn't an ordinary file."
 expect_text "Can't save games: it's a folder."
 
 # A track of a million pieces.
