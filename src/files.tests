@@ -275,3 +275,29 @@ test "a game replaces a file only under a name that it has loaded, saved or warn
     expect Fs.files == expected_files
   }
 }
+
+test "a pipe or a device is never read or written, by any name, even one that the game knows" {
+  file_details.make_pipe("pipe", 0o600)
+  file_details.make_pipe("/dev/pipe", 0o600)
+  Fs.files["/dev/tape"] = copy goat_pass.bytes
+  target: Path = each("/dev/tape", "/dev/null", "pipe", "/dev/pipe")
+
+  // The file that the game has loaded becomes a link.
+  var game = game_with(old_quarry)
+  io.remove("f")
+  file_details.make_symlink(target, "f")
+  file_details.make_symlink(target, "link")
+
+  typed = "{each("load", "save")} {each(target.display(), "link", "f")}"
+  before = game
+  expect ask(edit game, typed) == "Can't {typed}: it isn't an ordinary file."
+  expect game == before and Fs.files["/dev/tape"] == goat_pass.bytes
+}
+
+test "a link to an ordinary file loads, but the file doesn't as a folder" {
+  var game = game_with(goat_pass)
+  file_details.make_symlink("f", "link")
+  expect ask(edit game, "load link").starts_with("Loaded 1 valley from link.")
+  typed = each("load f/", "load f/.", "load link/")
+  expect ask(edit game, typed) == "Can't {typed}: there's no such file or folder."
+}
