@@ -1,7 +1,7 @@
 # Notes
 
 ## Open questions
-None.
+- **Should `save` refuse a device?** The ticket that has `load` refuse one takes it that `save` already did, but `save /dev/null` used to answer `Saved`. It now answers `it isn't an ordinary file`, as rules 11, 14 and 15 need. So `save /dev/stdout` no longer prints a save to a terminal or a pipe.
 
 ## Rules that must always hold
 1. Track never climbs or falls faster than the valley's limit.
@@ -18,7 +18,7 @@ None.
 12. `raise` and `lower` move only the piece that I name, and by just 1. The other pieces and the stock stay as they were. They're refused if the line would then break a rule, and a refusal changes nothing.
 13. Lowering a piece that I've just raised, or raising one that I've just lowered, gives me back the line that I had.
 14. Without first warning me, `save` never replaces a file that this game hasn't loaded or saved.
-15. `load` and `save` use only the file that I named.
+15. `load` and `save` use only the file that I named, and never wait on a pipe.
 
 ## Other rules
 - Passing above any of the train's cars wins, and the grade limit holds downhill too.

@@ -62,7 +62,8 @@ suggest them.
 
 ## Your own valleys, and saving
 FILE is the rest of the line, so it may have spaces. It's refused if it isn't UTF-8, or has the
-character � (U+FFFD), so such a file can't be loaded or saved until it's renamed.
+character � (U+FFFD), so such a file can't be loaded or saved until it's renamed. FILE may be a link
+to an ordinary file, but not a pipe or a device.
 
 A file is UTF-8 text of up to 2 MB. It holds one or more valleys with different names, each with
 these lines in this order. Blank lines and those that start with `#` are skipped.

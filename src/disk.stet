@@ -15,7 +15,9 @@ fn path_of(file: Str) -> Path {
   path
 }
 
-pub fn read(file: Str) -> List<u8> { io.read(path_of(file), max_file_bytes) }
+pub fn read(file: Str) -> List<u8> {
+  file_details.open_regular_file(path_of(file)).read_all(max_file_bytes)
+}
 
 // Fails with :exists if there's an ordinary file, even one that appears in the meantime.
 fn create(path: Path, text: Str) {
@@ -29,6 +31,15 @@ fn create(path: Path, text: Str) {
   }
 }
 
+fn overwrite(path: Path, text: Str) {
+  // io.save would write straight into a pipe or a device that's in /dev.
+  if io.stat(path)?.kind is some(kind) and kind is not :file | :folder {
+    fail io.error(path, :not_file)
+  }
+
+  io.save(path, text)
+}
+
 // Writes the file in one step, so it never holds a part of the text.
 pub fn save(file: Str, text: Str, may_replace: Bool) {
   path = path_of(file)
@@ -37,7 +48,7 @@ pub fn save(file: Str, text: Str, may_replace: Bool) {
   if file.split('/').last() is "" | "." | ".." { fail io.error(path, :invalid) }
 
   {
-    if may_replace { io.save(path, text) } else { create(path, text) }
+    if may_replace { overwrite(path, text) } else { create(path, text) }
   } catch error {
     // A disk can fail just after that step, as the folder is synced. The old file is gone by then,
     // so a refusal would be untrue.
