@@ -176,8 +176,7 @@ test "help explains files, with a valley that loads" {
   help = after(["help"])
   expect help.contains("\n  load FILE ") and help.contains("\n  save FILE ")
 
-  // The remarks beside the sample are two spaces or more away from it.
   sample = help.cut_text("in this order:\n").1 else ""
-  lines = sample.lines().map(line => line.trim().cut_text("  ").0)
-  expect vet(valley_file.parse(lines.join("\n"))[0]) succeeds
+  expect valley_file.parse(sample) returns [entry] and entry.valley.name == "Goat Pass"
+  expect vet(valley_file.parse(sample)[0]) succeeds
 }

@@ -365,6 +365,20 @@ test "the warning goes by the name as typed" with scenarios {
   })
 }
 
+test "a file may have remarks on lines of their own, but not beside a line" with scenarios {
+  with_game(() => {
+    remark = "straights, curves, bridges, tunnels"
+    write_file("beside.txt", goats_in_play.replace("4 5 1 0", "4 5 1 0   {remark}"))
+    remarked = goats_in_play.replace("stock", "# {remark}\nstock")
+    write_file("indented.txt", remarked.lines().map(line => "  {line}\n").join(""))
+    expect_sitting(
+      "load beside.txt\nload indented.txt\n",
+      ["Can't load beside.txt: line 6: expected stock", "Loaded 1 valley from indented.txt."],
+      "2d50c6d9",
+    )
+  })
+}
+
 test "when two games save to a new name at once, one of them is warned" with scenarios {
   with_game(() => check_concurrent("", "", first_input: "s\nsave w\n", second_input: "save w\n"))
 }
