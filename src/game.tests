@@ -180,3 +180,22 @@ test "help explains files, with a valley that loads" {
   expect valley_file.parse(sample) returns [entry] and entry.valley.name == "Goat Pass"
   expect vet(valley_file.parse(sample)[0]) succeeds
 }
+
+const readme: [u8] = embed "../README.md"
+
+test "every file that help or the README shows can be loaded as it stands" {
+  page = each(after(["help"]), readme.utf8_lossy())
+  samples = page.split_text("\n\n").filter(block => block.contains("  ground "))
+  expect not samples.is_empty()
+  for sample in samples {
+    indented = sample.lines().filter(line => line.starts_with("  "))
+    for entry in valley_file.parse(indented.join("\n")) { expect vet(entry) succeeds }
+  }
+}
+
+test "every example that the game gives can be typed as it stands" {
+  answer = after([each("help", "undo x", "raise", "lower", "load", "save")])
+  examples = answer.lines().filter_map(line => line.cut_text("as in: ").1)
+  expect not examples.is_empty()
+  for example in examples { expect command.parse(example) succeeds }
+}
