@@ -35,20 +35,26 @@ pub const help = """
   On the plan, an empty square shows the height of its ground. The height of
   track is written above it, to the right. ═══ is a bridge, and ┄┄┄ a tunnel.
 
+  In a file, a line that starts with # is a remark, and is skipped.
   A file has one or more valleys, each with these lines, in this order:
     valley Goat Pass
     story Mind the goats.
     grade 1
     clearance 3
     cars 4
-    stock 4 5 1 0                   straights, curves, bridges, tunnels
-    station 2 0                     row, height
+    # straights, curves, bridges, tunnels
+    stock 4 5 1 0
+    # row, height
+    station 2 0
     summit D2
-    ground 1 2 2 5                  a line for each row, north first
+    # a line for each row, north first
+    ground 1 2 2 5
     ground 0 0 1 5
     ground 1 3 3 4
-    solution s s l l l b+1 l s l s  optional: a perfect line
-    track s s                       optional: the pieces laid so far
+    # optional: a perfect line
+    solution s s l l l b+1 l s l s
+    # optional: the pieces laid so far
+    track s s
   """
 
 pub fn pieces(count: Int) -> Text { count.with_noun("piece", "pieces") }
