@@ -1,3 +1,5 @@
+import ./wording
+
 expect parse("s l r b t") == :lay([:straight, :left, :right, :bridge(0), :tunnel(0)])
 expect parse(" Straight\tLEFT right ") == :lay([:straight, :left, :right])
 expect parse("b+ bridge-2 t- tunnel2") == :lay([:bridge(1), :bridge(-2), :tunnel(-1), :tunnel(2)])
@@ -50,4 +52,34 @@ test "a long line keeps all of its pieces" {
 
 test "any line is a command or a typo" (line: Text) {
   _ = parse(line) catch _ {}
+}
+
+// Any word in the help is tried as a command, so that new ones are covered too.
+fn commands_in_help() -> List<Text> {
+  var commands = List<Text>()
+  for word in wording.help.words() {
+    name = word.trim_chars(ascii_set(",.:")).lower_ascii()
+    wanted = parse(name) catch _ { continue }
+    if wanted is not :lay(_) { commands.push_unique(name) }
+  }
+
+  commands
+}
+
+expect commands_in_help().has("clear") and commands_in_help().has("next")
+
+test "a command is never blamed for the words after it" {
+  name = each(commands_in_help() + ["u", "map", "?", "q", "exit"])
+  operand = each("", " 1", " 99")
+  extra = each("2", "now", "s", "b+10", "quit")
+  whole = name + operand
+  wanted = parse(whole) catch _ { return }
+  if extra == "2" and whole is "undo" | "u" | "valley" { return }  // Here a number belongs.
+
+  line = "{whole} {extra}{each("", " more")}"
+  if wanted is :undo(_) {
+    expect parse(line) fails :bad_count
+  } else {
+    expect parse(line) fails :unknown(blamed) and blamed == extra
+  }
 }
