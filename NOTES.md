@@ -28,6 +28,7 @@
 - Stock may be left over. A tunnel may go below height 0.
 - A line of several pieces is laid up to the first that's refused. A line with a typo lays nothing, and a blank line shows the plan, and runs the train if the line is at the summit.
 - Commands ignore case, and pieces can be spelled out, as in `left` or `bridge+2`. `b+` and `b1` mean `b+1`. `u`, `map`, `?` and `valley` alone mean `undo`, `plan`, `help` and `valleys`, and `q` and `exit` mean `quit`.
+- A command with a word too many is a typo, and the answer names the first word that doesn't belong. `undo`, `raise` and `lower` say what they take instead. A command among pieces is itself the word that doesn't belong.
 - `undo N` with fewer than N pieces laid takes up all of them, and says how many. A number too large for 64 bits is a typo.
 - `raise` and `lower` pass over a straight that crosses the bridge or tunnel, even one laid later. If the later of two bridges or tunnels can't move, the earlier isn't tried.
 - A `raise` or `lower` that would break several rules is refused for the first of: the slope onto the piece, the ground, a crossing's clearance, and the slope onto the next piece.

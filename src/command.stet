@@ -70,6 +70,12 @@ fn parse_shift(shift: Shift, line: Str) -> Command {
   :shift(Square.from_name(cut_keyword(line).1) else fail Typo.no_square(shift), shift)
 }
 
+// The command is complete, so any word that's left over doesn't belong.
+fn complete(take wanted: Command, left_over: [Str]) -> Command {
+  if left_over.first() is some(word) { fail Typo.unknown(word) }
+  wanted
+}
+
 // A blank line lays no pieces.
 pub fn parse(line: Str) -> Command {
   lowered = line.lower_ascii()
@@ -78,21 +84,23 @@ pub fn parse(line: Str) -> Command {
     ["undo" | "u"] => :undo(1)
     ["undo" | "u", count] =>
       :undo(Positive.of(count.to_int() else fail Typo.bad_count) else fail Typo.bad_count)
-    ["clear"] => :clear
+    ["undo" | "u", ..] => fail Typo.bad_count
+    ["clear", ..] => complete(:clear, words[1..])
     ["raise", ..] => parse_shift(:raise, line)
     ["lower", ..] => parse_shift(:lower, line)
-    ["plan" | "map"] => :plan
-    ["profile"] => :profile
-    ["run"] => :run
-    ["hint"] => :hint
-    ["valley", number] => :valley(number.to_int() else fail Typo.unknown(number))
-    ["valleys" | "valley"] => :valleys
-    ["next"] => :next
+    ["plan" | "map", ..] => complete(:plan, words[1..])
+    ["profile", ..] => complete(:profile, words[1..])
+    ["run", ..] => complete(:run, words[1..])
+    ["hint", ..] => complete(:hint, words[1..])
+    ["valley", number, ..] =>
+      complete(:valley(number.to_int() else fail Typo.unknown(number)), words[2..])
+    ["valleys" | "valley", ..] => complete(:valleys, words[1..])
+    ["next", ..] => complete(:next, words[1..])
     ["load" | "save"] => fail Typo.no_file(words[0])
     ["load", ..] => :load(cut_keyword(line).1)
     ["save", ..] => :save(cut_keyword(line).1)
-    ["help" | "?"] => :help
-    ["quit" | "q" | "exit"] => :quit
+    ["help" | "?", ..] => complete(:help, words[1..])
+    ["quit" | "q" | "exit", ..] => complete(:quit, words[1..])
     else => :lay(parse_moves(line))
   }
 }
