@@ -40,6 +40,13 @@ printf 'load pipe\nsave pipe\n' | timeout 20 "$PROGRAM" > out || echo 'The game 
 expect_text "Can't load pipe: it isn't an ordinary file."
 expect_text "Can't save pipe: it isn't an ordinary file."
 
+# The system's limit on a file's size doesn't apply to the pipe that the game prints to.
+echo old > kept
+(ulimit -f 1; printf 'save new\nsave kept\nsave kept\n' | "$PROGRAM") | cat > out
+expect_text "Can't save new: the system won't allow a file that large."
+expect_text "Can't save kept: the system won't allow a file that large."
+[ ! -e new ] && [ "$(cat kept)" = old ] || { echo 'a refused save changed a file'; exit 1; }
+
 echo >> full
 printf 'load full\nload /dev/zero\nsave games\n' | "$PROGRAM" > out
 expect_text "Can't load full: it's larger than 2 MB."
