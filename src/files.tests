@@ -301,3 +301,48 @@ test "a link to an ordinary file loads, but the file doesn't as a folder" {
   typed = each("load f/", "load f/.", "load link/")
   expect ask(edit game, typed) == "Can't {typed}: there's no such file or folder."
 }
+
+// What may be in the way of the file d/f, and the true reason for each refusal.
+table Obstacle   | for_load: Str                        | for_save: Str {
+  no_folder      | "there's no such file or folder"     | "there's no such file or folder"
+  file_as_folder | "there's no such file or folder"     | "there's no such file or folder"
+  folder         | "it's a folder"                      | "it's a folder"
+  pipe           | "it isn't an ordinary file"          | "it isn't an ordinary file"
+  link_to_itself | "it's a link that can't be followed" | "it's a link that can't be followed"
+  closed_folder  | "permission is denied"               | "permission is denied"
+  size_limit     | "there's no such file or folder"     | "the system won't allow a file that large"
+  full_disk      | "there's no such file or folder"     | "the disk is full"
+}
+
+fn Obstacle.set_up(self) {
+  match self {
+    :no_folder => io.remove("d")
+    :file_as_folder => {
+      io.remove("d")
+      io.save("d", "")
+    }
+    :folder => io.make_folders("d/f")
+    :pipe => file_details.make_pipe("d/f", 0o600)
+    :link_to_itself => file_details.make_symlink("f", "d/f")
+    :closed_folder => file_details.chmod("d", 0)
+    :size_limit => Fs.max_file_size = 1024
+    :full_disk => Fs.free_bytes = 1024
+  }
+}
+
+test "whatever is in the way of a load or a save, that's the reason given" {
+  var game = Game.new(atlas.valleys)
+  io.make_folders("d")
+  is_known = each(false, true)
+  if is_known {
+    expect ask(edit game, "save d/f").starts_with("Saved ")
+    io.remove("d/f")
+  }
+
+  obstacle = each(Obstacle.all)
+  obstacle.set_up()
+  before = game
+  expect ask(edit game, "save d/f") == "Can't save d/f: {obstacle.for_save}."
+  expect ask(edit game, "load d/f") == "Can't load d/f: {obstacle.for_load}."
+  expect game == before
+}
