@@ -18,7 +18,7 @@
 12. `raise` and `lower` move only the piece that I name, and by just 1. The other pieces and the stock stay as they were. They're refused if the line would then break a rule, and a refusal changes nothing.
 13. Lowering a piece that I've just raised, or raising one that I've just lowered, gives me back the line that I had.
 14. Without first warning me, `save` never replaces a file that this game hasn't loaded or saved.
-15. `load` and `save` use only the file that I named, and never wait on a pipe.
+15. `load` and `save` use only the file that I named, and never wait on a pipe. Any reason that they give is true.
 
 ## Other rules
 - Passing above any of the train's cars wins, and the grade limit holds downhill too.

@@ -15,8 +15,18 @@ fn path_of(file: Str) -> Path {
   path
 }
 
+// The system calls a loop of links an invalid name, though the link has that very name.
+fn explained(path: Path, take error: io.Error) -> io.Error {
+  if error.reason != :invalid { return error }
+  found = io.stat_no_follow(path) catch _ { return error }
+  if found?.kind == :link { io.error(path, :link) } else { error }
+}
+
 pub fn read(file: Str) -> List<u8> {
-  file_details.open_regular_file(path_of(file)).read_all(max_file_bytes)
+  path = path_of(file)
+  file_details.open_regular_file(path).read_all(max_file_bytes) catch error {
+    fail explained(path, error)
+  }
 }
 
 // Fails with :exists if there's an ordinary file, even one that appears in the meantime.
@@ -52,7 +62,7 @@ pub fn save(file: Str, text: Str, may_replace: Bool) {
   } catch error {
     // A disk can fail just after that step, as the folder is synced. The old file is gone by then,
     // so a refusal would be untrue.
-    if not (error.reason is :other | :full and holds(file, text)) { fail error }
+    if not (error.reason is :other | :full and holds(file, text)) { fail explained(path, error) }
   }
 }
 

@@ -306,7 +306,7 @@ fn Game.load(edit self, file: Str) -> Text {
     "Loaded {wording.valleys(entries.size)} from {name}.\n\n{@opening()}"
   } catch refusal {
     why: Text = match refusal {
-      io.Error(error) => wording.file_trouble(error.reason)
+      io.Error(error) => wording.file_trouble(:load, error.reason)
       Malformed(mistake) => wording.malformed(mistake)
       TooManyValleys(excess) => wording.too_many(excess)
       FaultyValley(found) => wording.faulty(found)
@@ -321,7 +321,7 @@ fn Game.save(edit self, file: Str) -> Text {
   text = valley_file.write(@puzzles.map(puzzle => puzzle.entry()))
   disk.save(file, text, may_replace: @known_files.has(file)) catch error {
     if error.reason == :exists { @known_files.add(file) }
-    return "Can't save {name}: {wording.file_trouble(error.reason)}."
+    return "Can't save {name}: {wording.file_trouble(:save, error.reason)}."
   }
 
   @known_files.add(file)

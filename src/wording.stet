@@ -146,18 +146,22 @@ pub fn typo(mistake: Typo) -> Text {
 
 pub fn file_name(file: Str) -> Text { printf.replace_control_chars(file) }
 
-pub table file_trouble(reason: FsError) -> Str {
-  :missing or :not_folder => "there's no such file or folder"
-  :denied or :read_only   => "permission is denied"
-  :exists                 => "it already exists. Save again to replace it"
-  :is_folder              => "it's a folder"
-  :not_file               => "it isn't an ordinary file"
-  :invalid                => "that isn't a name that a file can have"
-  :not_utf8               => "its name has a character that can't be read"
-  :too_large              => "it's larger than 2 MB"
-  :full                   => "the disk is full"
-  :busy or :changed       => "another program is using it"
-  else                    => "the system reported an error"
+pub type Access = load | save
+
+pub table file_trouble(access: Access, reason: FsError) -> Str {
+  _     | :missing or :not_folder => "there's no such file or folder"
+  _     | :denied or :read_only   => "permission is denied"
+  _     | :is_folder              => "it's a folder"
+  _     | :not_file               => "it isn't an ordinary file"
+  _     | :link                   => "it's a link that can't be followed"
+  _     | :invalid                => "that isn't a name that a file can have"
+  _     | :not_utf8               => "its name has a character that can't be read"
+  _     | :full                   => "the disk is full"
+  _     | :busy or :changed       => "another program is using it"
+  :load | :too_large              => "it's larger than 2 MB"
+  :save | :too_large              => "the system won't allow a file that large"
+  :save | :exists                 => "it already exists. Save again to replace it"
+  _     | _                       => "the system reported an error"
 }
 
 pub fn malformed(mistake: Malformed) -> Text {
