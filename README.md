@@ -178,10 +178,13 @@ Loading and saving:
 - Adding a file's valleys to the list leaves the other valleys and their track alone.
 - The pieces that a save lists for a line are never refused in that valley, and lay the same line
   again.
+- Only `save` asks the system to replace a file, and only if this game has already answered the
+  name that you typed with `Loaded`, `Saved` or the warning. It may otherwise only create a new one.
 
-The proofs don't rule out a crash or a slow hint. They don't cover reading what you type, reading
-and writing files, or the words and drawings that you're shown. And for hints, loads and saves, they
-cover the steps above, but not all the code that joins those steps.
+The proofs don't rule out a crash or a slow hint. They don't cover reading what you type, which file
+a name leads to, what's read from it or written to it, or the words and drawings that you're shown.
+And for hints, loads and saves, they cover the steps above, but not all the code that joins those
+steps.
 
 Only tested:
 - The reading of commands, and what each one prints, including the list of valleys and the farewell.
@@ -204,6 +207,11 @@ Only tested:
   you had, which old track stays, and where a load takes you.
 - That a save loads in a new game as the same game, after generated play and at the largest size,
   and that a refused save leaves the file alone, wherever the disk fails.
+- That the warning comes just when it should, and the next save goes ahead, in generated sittings,
+  with two games saving at once, and when a file appears in the middle of a save.
+- That `load` and `save` use the file of just the name that you typed, for generated names, that
+  they refuse pipes and devices, and that their reasons are true.
+- That the sample files here and in the help load just as they're shown.
 - That the built program answers promptly, and survives long or damaged input (test/play.sh and
   test/files.sh).
 

@@ -26,7 +26,7 @@ pub type Game {
 
 pub fn Game.new(valleys: [Valley]) -> Game {
   require not valleys.is_empty()
-  claim result.puzzles.size == valleys.size
+  claim result.puzzles.size == valleys.size and result.known_files.is_empty()
   claim every at, puzzle in result.puzzles {
     puzzle.railway.valley == valleys[at]
       and puzzle.railway.pieces.is_empty()
@@ -107,6 +107,17 @@ spec fn has_listed_soundly(before: [Puzzle], after: [Puzzle]) -> Bool {
 spec fn keeps_the_unnamed(before: [Puzzle], after: [Puzzle], entries: [Entry]) -> Bool {
   before.size <= after.size and every at, puzzle in before {
     after[at] == puzzle or any entry in entries { entry.valley.name == puzzle.railway.valley.name }
+  }
+}
+
+// A file becomes known only when the player names it, and is told that it's loaded, saved or there.
+spec fn learns_only(before: Set<Text>, after: Set<Text>, file: Str, answer: Str) -> Bool {
+  every known in after {
+    before.has(known)
+      or (known == file
+        and (answer.starts_with("Loaded ")
+          or answer.starts_with("Saved ")
+          or answer.ends_with("it already exists. Save again to replace it.")))
   }
 }
 
@@ -297,6 +308,7 @@ fn Game.add(edit self, entries: [Entry]) {
 fn Game.load(edit self, file: Str) -> Text {
   claim has_listed_soundly(old @puzzles, @puzzles)
   claim self == old self or result.starts_with("Loaded ")
+  claim learns_only(old @known_files, @known_files, file, result)
 
   name = wording.file_name(file)
   {
@@ -317,6 +329,10 @@ fn Game.load(edit self, file: Str) -> Text {
 }
 
 fn Game.save(edit self, file: Str) -> Text {
+  claim @puzzles == old @puzzles and @current == old @current
+  claim learns_only(old @known_files, @known_files, file, result)
+  claim before io.save(_, _, _) { (old @known_files).has(file) }
+
   name = wording.file_name(file)
   text = valley_file.write(@puzzles.map(puzzle => puzzle.entry()))
   disk.save(file, text, may_replace: @known_files.has(file)) catch error {
@@ -343,6 +359,20 @@ pub fn Game.answer(edit self, line: Str) -> Text? {
   }
 
   claim if command.parse(line) returns wanted { (result is none) == (wanted is :quit) }
+
+  // io.save is the only way to replace a file, and it's used only to save to a known name.
+  claim never uses files except [files.read, io.save, io.save_new]
+  claim before io.save(_, _, _) {
+    command.parse(line) returns :save(file) and (old @known_files).has(file)
+  }
+
+  claim if command.parse(line) returns wanted {
+    match wanted {
+      :load(file) | :save(file) =>
+        result is some(text) and learns_only(old @known_files, @known_files, file, text)
+      else => @known_files == old @known_files
+    }
+  }
 
   wanted = command.parse(line) catch mistake { return wording.typo(mistake) }
   match wanted {
