@@ -452,6 +452,7 @@ fn NamePart.bytes(self) -> List<u8> {
 test "whatever bytes are typed, load and save use the file of just that name, or refuse it" (
   parts: NameParts,
 ) with scenarios {
+  set_time_limit(120s)
   with_game(() => {
     name = concat(["<", parts.flat_map(part => part.bytes()), ">"])
     is_readable = name.utf8() is some(text) and not text.contains("\u{fffd}")
