@@ -10,7 +10,7 @@ import ./railway { Railway }
 import ./samples { goat_line, goat_pass, old_quarry }
 import ./wording
 
-fn with_game(scene: fn()) { scenarios.run(main, autostart: false, scene) }
+pub fn with_game(scene: fn()) { scenarios.run(main, autostart: false, scene) }
 
 test "the game opens with the first valley, and ends with its input" with scenarios {
   with_game(() => {
@@ -466,23 +466,5 @@ test "whatever bytes are typed, load and save use the file of just that name, or
     io.save("loads/{system.decode_file_name(name)}", goat_pass)
     loaded = run_command("", input: concat(["load loads/", name])).stdout
     expect if is_readable { loaded.contains("Loaded 1 valley") } else { loaded.ends_with(refusal) }
-  })
-}
-
-test "a word too many is the one that's blamed" with scenarios {
-  with_game(() => {
-    expect_sitting(
-      "s s\nundo 1 2\nU 1 x\nundo x\nclear 2\nvalley 1 2\nvalley x 2\nhint s l\nquit now\nQ NOW\n"
-        + "map 3\n? me\nnext 2\nvalleys 2\ns s undo\nraise B3 2\nplan\n",
-      [
-        "Say how many pieces to take up, as in: undo 3",
-        `I don't understand "2" here.`,
-        `I don't understand "x" here.`,
-        `I don't understand "now" here.`,
-        `I don't understand "undo" here.`,
-        "Say which square, as in: raise C2",
-      ],
-      "68829878",
-    )
   })
 }
