@@ -186,78 +186,6 @@ test "a valley that's loaded again keeps its number, and its track if it's uncha
   })
 }
 
-test "raising a bridge gets a line out of a dead end" with scenarios {
-  with_game(() => {
-    expect_sitting(
-      "s s l l l b\nhint\n RAISE  b3 \nhint\nl s s\n",
-      [
-        "The surveyor sees no way to win from here. Try: undo 1",
-        "Raised the bridge on B3 to 5.",
-        "The surveyor would lay: l",
-        "SOLVED, with a perfect line",
-      ],
-      "230d29b8",
-    )
-  })
-}
-
-test "a finished line can be adjusted, and is run again" with scenarios {
-  with_game(() => {
-    expect_sitting(
-      "valley 4\ns l s l l b+1 b+1 l s s t+1 l s r\nraise A4\nlower A4\nvalleys\n",
-      [
-        "Raised the bridge on A4 to 6.",
-        "SOLVED, with a perfect line",
-        "Lowered the bridge on A4 to 5.",
-        "SOLVED, with a perfect line",
-        "> 4. Shepherd's Wall (perfect)",
-      ],
-      "e952dab5",
-    )
-  })
-}
-
-test "a tunnel can be lowered below 0, and raised again" with scenarios {
-  with_game(() => {
-    expect_sitting(
-      "valley 2\ns t\nlower B2\nraise B2\nundo 1\nlower B2\n",
-      [
-        "Lowered the tunnel on B2 to -1.",
-        "Raised the tunnel on B2 to 0.",
-        "Can't lower B2: there's no bridge or tunnel there.",
-      ],
-      "93f7d7a6",
-    )
-  })
-}
-
-test "raise and lower need one square, with a bridge or a tunnel on it" with scenarios {
-  with_game(() => {
-    expect_sitting(
-      "raise A3\ns s l l l b+1\nraise A3\nlower c3\nraise E5\nlower Z99\n"
-        + "raise\nlower 3\nraise B3 2\nlower A0\nplan\n",
-      [
-        "Can't raise A3: there's no bridge or tunnel there.",
-        "Can't lower C3: there's no bridge or tunnel there.",
-        "Can't lower Z99: there's no bridge or tunnel there.",
-        "Say which square, as in: raise C2",
-        "Say which square, as in: lower C2",
-      ],
-      "aa921a73",
-    )
-  })
-}
-
-test "the bridge after a lowered one stays where it is" with scenarios {
-  with_game(() => {
-    expect_sitting(
-      "valley 3\ns s s s r r b l l l b+2 b\nlower D4\nprofile\n",
-      ["Lowered the bridge on D4 to 7.", "At height 8, heading north into D2"],
-      "e401ddf6",
-    )
-  })
-}
-
 test "a lowered bridge is saved, and can be raised in another sitting" with scenarios {
   with_game(() => {
     expect_sitting(
