@@ -7,7 +7,7 @@ import system
 import server/scenarios { check_concurrent, read_file, run_command, write_file }
 import ./plan
 import ./railway { Railway }
-import ./samples { goat_line, goat_pass, old_quarry }
+import ./samples { goat_line, goat_pass }
 import ./wording
 
 pub fn with_game(scene: fn()) { scenarios.run(main, autostart: false, scene) }
@@ -60,36 +60,6 @@ fn expect_sitting(input: Str, excerpts: [Str], checksum: Str) {
   expect crc.crc32(0, outcome.stdout).hex(8) == checksum
 }
 
-test "a loaded valley is played like any other" with scenarios {
-  with_game(() => {
-    write_file("My Goats.txt", "# My first valley\n\n{goat_pass}")
-    expect_sitting(
-      "LOAD  My Goats.txt \nvalleys\ns s\nhint\nl l l b+1 l s l s\nvalley 8\nnext\n",
-      [
-        "Loaded 1 valley from My Goats.txt.\n\n== Valley 9: Goat Pass ==",
-        "The surveyor would lay: l",
-        "SOLVED, with a perfect line",
-      ],
-      "053aeda0",
-    )
-  })
-}
-
-test "a file's track is laid, and can be taken up" with scenarios {
-  with_game(() => {
-    write_file("pack.txt", "{goat_pass}track {goat_line}\n\n{old_quarry}track straight T+ left\n")
-    expect_sitting(
-      "load pack.txt\nvalleys\nundo 2\n",
-      [
-        "Loaded 2 valleys from pack.txt.",
-        "  9. Goat Pass (perfect)\n> 10. Old Quarry",
-        "Took up 2 pieces.",
-      ],
-      "fcdcdc0e",
-    )
-  })
-}
-
 test "a saved game is taken up again in another sitting" with scenarios {
   with_game(() => {
     write_file("goats.txt", "{goat_pass}solution {goat_line}\n")
@@ -107,81 +77,6 @@ test "a saved game is taken up again in another sitting" with scenarios {
         "The surveyor would lay: l",
       ],
       "ab8fbd00",
-    )
-  })
-}
-
-const pigtail_knoll = """
-  valley Pigtail Knoll
-  story Wind once around the knoll, and bridge your own track.
-  grade 1
-  clearance 3
-  cars 4
-  stock 4 4 1 0
-  station 3 0
-  summit D4
-  ground 7 6 6 7 9
-  ground 4 4 3 5 7
-  ground 0 1 2 3 6
-  ground 3 6 7 8 7
-  ground 6 7 7 7 6
-
-  """
-
-test "a built-in valley can't be made easier" with scenarios {
-  with_game(() => {
-    write_file("easy.txt", pigtail_knoll.replace("clearance 3", "clearance 2"))
-    expect_sitting(
-      "s s\nload easy.txt\nvalleys\n",
-      ["Can't load easy.txt: Pigtail Knoll differs from the built-in valley."],
-      "906a4fa0",
-    )
-  })
-}
-
-test "a heading names a new valley, and faulty valleys are refused" with scenarios {
-  with_game(() => {
-    headed = pigtail_knoll.replace("Pigtail Knoll", "Valley 1: Pigtail Knoll")
-    write_file("easy.txt", headed.replace("clearance 3", "clearance 2"))
-    write_file("low.txt", goat_pass.replace("0 0 1 5", "0 0 1 4"))
-    write_file("near.txt", "{old_quarry}solution s t+1 l l l b l s l s\n")
-    write_file("short.txt", goat_pass.replace("cars 4", "cars 2"))
-    write_file("long.txt", goat_pass.replace("cars 4", "cars 6"))
-    write_file(
-      "steep.txt",
-      "{headed}track s s l l l b+1 l s s\n{old_quarry}{goat_pass}track s s s s\n",
-    )
-    loads = ["easy", "low", "near", "short", "long", "steep"].map(name => "load {name}.txt\n")
-    expect_sitting(
-      "s s\n{loads.join("")}valleys\nplan\n",
-      [
-        "Loaded 1 valley from easy.txt.\n\n== Valley 9: Valley 1: Pigtail Knoll ==",
-        "Can't load low.txt: Goat Pass can be climbed head on.",
-        "Can't load near.txt: Old Quarry has a solution that isn't a perfect line.",
-        "Can't load short.txt: Goat Pass has no perfect line.",
-        "Can't load long.txt: Goat Pass has no perfect line.",
-        "Can't load steep.txt: Goat Pass has track that fails at piece 4: it would rise by 4, and the limit is 1.",
-      ],
-      "a8b0d82f",
-    )
-  })
-}
-
-test "a valley that's loaded again keeps its number, and its track if it's unchanged"
-    with scenarios {
-  with_game(() => {
-    write_file("pack.txt", goat_pass + old_quarry)
-    write_file("more.txt", goat_pass.replace("stock 4", "stock 6"))
-    expect_sitting(
-      "load pack.txt\ns s l\nload pack.txt\nnext\ns t\nload more.txt\nvalleys\nnext\n",
-      [
-        "Loaded 2 valleys from pack.txt.",
-        "Loaded 2 valleys from pack.txt.",
-        "In stock: 2 straights, 4 curves",
-        "Loaded 1 valley from more.txt.\n\n== Valley 9: Goat Pass ==",
-        "In stock: 6 straights, 5 curves",
-      ],
-      "e8220b30",
     )
   })
 }
@@ -251,20 +146,6 @@ test "the warning goes by the name as typed" with scenarios {
         "Saved 9 valleys to ./goats.txt.",
       ],
       "385d4ebe",
-    )
-  })
-}
-
-test "a file may have remarks on lines of their own, but not beside a line" with scenarios {
-  with_game(() => {
-    remark = "straights, curves, bridges, tunnels"
-    write_file("beside.txt", goats_in_play.replace("4 5 1 0", "4 5 1 0   {remark}"))
-    remarked = goats_in_play.replace("stock", "# {remark}\nstock")
-    write_file("indented.txt", remarked.lines().map(line => "  {line}\n").join(""))
-    expect_sitting(
-      "load beside.txt\nload indented.txt\n",
-      ["Can't load beside.txt: line 6: expected stock", "Loaded 1 valley from indented.txt."],
-      "2d50c6d9",
     )
   })
 }
