@@ -7,7 +7,7 @@
 import server/scenarios { run_command, write_file }
 import ./main { with_game }
 
-const case_files: [(Str, Str)] = embed "../test/cases/"
+const case_files: [(Str, [u8])] = embed "../test/cases/"
 const opening: Str = embed "../test/cases/opening.txt"
 const prompt = ">>> "
 
@@ -36,9 +36,13 @@ test "the game prints just what each case's transcript has" with scenarios {
   folder = each(case_folders)
   with_game(() => {
     var transcript = ""
-    for (path, text) in case_files {
+    for (path, contents) in case_files {
       name = path.strip_prefix(folder) else continue
-      if name == "transcript" { transcript = text } else { write_file(name, text) }
+      if name == "transcript" {
+        transcript = contents.utf8_lossy()
+      } else {
+        write_file(name, contents)
+      }
     }
 
     for game in transcript.split_text(new_game) { expect_game(game) }

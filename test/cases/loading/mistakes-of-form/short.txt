@@ -1,0 +1,3 @@
+# Not finished
+valley Goat Pass
+story Mind the goats.
