@@ -1,5 +1,4 @@
 // These tests run the real main on a simulated machine.
-import crc
 import file_details
 import io
 import sim
@@ -7,7 +6,7 @@ import system
 import server/scenarios { check_concurrent, read_file, run_command, write_file }
 import ./plan
 import ./railway { Railway }
-import ./samples { goat_line, goat_pass }
+import ./samples { goat_pass }
 import ./wording
 
 pub fn with_game(scene: fn()) { scenarios.run(main, autostart: false, scene) }
@@ -42,111 +41,6 @@ test "the command line takes only --help" with scenarios {
   with_game(() => {
     expect run_command("--help").stdout.contains("usage")
     expect run_command("x").exit_code == 2
-  })
-}
-
-// The owner's cases. Each gives the lines that it's about, and the checksum of the whole output
-// that the owner expects.
-fn expect_sitting(input: Str, excerpts: [Str], checksum: Str) {
-  outcome = run_command("", input: input)
-  expect outcome.exit_code == 0 and outcome.stderr == ""
-
-  var rest = outcome.stdout[..]
-  for excerpt in excerpts {
-    expect rest.contains(excerpt)
-    rest = rest.cut_text(excerpt).1 else ""
-  }
-
-  expect crc.crc32(0, outcome.stdout).hex(8) == checksum
-}
-
-test "a saved game is taken up again in another sitting" with scenarios {
-  with_game(() => {
-    write_file("goats.txt", "{goat_pass}solution {goat_line}\n")
-    write_file("Game.txt", "# An older game\n")
-    expect_sitting(
-      "s s l l l b+1 l s s\nnext\ns s l\nload goats.txt\ns s l\nsave Game.txt\nsave Game.txt\n",
-      ["Can't save Game.txt: it already exists.", "Saved 9 valleys to Game.txt."],
-      "02d12a10",
-    )
-    expect_sitting(
-      "valley 3\ns\nload Game.txt\nvalleys\nvalley 9\nhint\nvalley 3\n",
-      [
-        "Loaded 9 valleys from Game.txt.\n\n== Valley 2: Mole's Meadow ==",
-        "  1. Pigtail Knoll (perfect)",
-        "The surveyor would lay: l",
-      ],
-      "ab8fbd00",
-    )
-  })
-}
-
-test "a lowered bridge is saved, and can be raised in another sitting" with scenarios {
-  with_game(() => {
-    expect_sitting(
-      "valley 5\nr s b+2 l s l b+2 s s r s t-1 t+2 r\nlower C5\nsave game.txt\n",
-      ["Lowered the bridge on C5 to 9.", "Saved 8 valleys to game.txt."],
-      "ddf3a1f4",
-    )
-    expect_sitting(
-      "load game.txt\nvalley 5\nraise C5\nr r s\n",
-      ["Raised the bridge on C5 to 10.", "SOLVED, with a perfect line"],
-      "029d4380",
-    )
-  })
-}
-
-test "a new game warns before it replaces an earlier game's save" with scenarios {
-  with_game(() => {
-    expect_sitting(
-      "s s l l l b+1 l s s\nsave w\nnext\ns t\nsave w\n",
-      ["Saved 8 valleys to w.", "Saved 8 valleys to w."],
-      "76f41696",
-    )
-    expect_sitting(
-      "s\nsave w\nload w\nvalleys\n",
-      ["Can't save w: it already exists. Save again to replace it.", "1. Pigtail Knoll (perfect)"],
-      "ccb804fe",
-    )
-    expect_sitting(
-      "load w\nundo\nsave w\nclear\nload w\n",
-      ["Loaded 8 valleys from w.", "Saved 8 valleys to w."],
-      "c7a0c415",
-    )
-  })
-}
-
-test "a refused load doesn't count as loading, and each file gets its own warning" with scenarios {
-  with_game(() => {
-    write_file("notes.txt", "Buy more track.\n")
-    write_file("empty.txt", "")
-    expect_sitting(
-      "s s\nload notes.txt\nsave notes.txt\nsave empty.txt\nload notes.txt\nl\nsave notes.txt\n"
-        + "clear\nload notes.txt\nload empty.txt\n",
-      [
-        "Can't save notes.txt: it already exists. Save again to replace it.",
-        "Can't save empty.txt: it already exists. Save again to replace it.",
-        "Saved 8 valleys to notes.txt.",
-      ],
-      "ea5ca316",
-    )
-  })
-}
-
-const goats_in_play = "{goat_pass.replace("ground 1 4 3 5\n", "")}solution {goat_line}\ntrack s s\n"
-
-test "the warning goes by the name as typed" with scenarios {
-  with_game(() => {
-    write_file("goats.txt", goats_in_play)
-    expect_sitting(
-      "load goats.txt\nl\nsave ./goats.txt\nload goats.txt\nsave goats.txt\nsave ./goats.txt\n",
-      [
-        "Can't save ./goats.txt: it already exists. Save again to replace it.",
-        "Saved 9 valleys to goats.txt.",
-        "Saved 9 valleys to ./goats.txt.",
-      ],
-      "385d4ebe",
-    )
   })
 }
 
@@ -187,21 +81,6 @@ test "names that aren't UTF-8 are refused, and can't be taken for each other" wi
     expect run_command("", input: typed).stdout
       .ends_with("Can't save {why}Can't save {why}Can't load {why}")
     expect read_file("caf\u{fffd}") is none
-  })
-}
-
-test "a name with the replacement character is refused before any other reason" with scenarios {
-  with_game(() => {
-    expect_sitting(
-      "s s\nsave caf\u{fffd}\nload caf\u{fffd}\nsave nowhere/\u{fffd}\nsave café\ns\nload café\n",
-      [
-        "Can't save caf\u{fffd}: its name has a character that can't be read.",
-        "Can't load caf\u{fffd}: its name has a character that can't be read.",
-        "Can't save nowhere/\u{fffd}: its name has a character that can't be read.",
-        "Loaded 8 valleys from café.",
-      ],
-      "d085f555",
-    )
   })
 }
 

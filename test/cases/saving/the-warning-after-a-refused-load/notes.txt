@@ -1,0 +1,1 @@
+Buy more track.
