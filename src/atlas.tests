@@ -1,12 +1,11 @@
 import crc
-import ./command
 import ./model
-import ./samples { built }
+import ./samples { built, moves_of, pigtail_line }
 import ./train
 
 // A perfect line for each valley.
 const solutions: [Str] = [
-  "s s l l l b+1 l s s",
+  pigtail_line,
   "s s l r s r t-1 t+1 l l s l s",
   "s s s s r r s l l l b+2 b+1 b+2 l",
   "s l s l l b+1 b+2 l s s t l s l",
@@ -18,7 +17,7 @@ const solutions: [Str] = [
 
 test "every valley can be won with the engine above its last car" {
   at = each(0..valleys.size)
-  :lay(moves) = command.parse(solutions[at]) else panic("a solution is a list of pieces")
+  moves = moves_of(solutions[at])
   expect train.run(built(valleys[at], moves)).verdict is :won(_, car) and car == valleys[at].cars
 }
 

@@ -6,20 +6,16 @@ import ./atlas
 import ./command
 import ./game { Game }
 import ./railway { Move, Shift }
-import ./samples { goat_line, goat_pass, old_quarry }
+import ./samples { ask, goat_line, goat_pass, old_quarry }
 
 with Fs, Disk, FileInfo, FileControl = FakeDisk.new()
-
-fn ask(edit game: Game, typed: Str) -> Text {
-  game.answer(typed) else panic("only quit ends the game")
-}
 
 fn load(edit game: Game, contents: Str) -> Text {
   Fs.files["f"] = copy contents.bytes
   ask(edit game, "load f")
 }
 
-fn game_with(contents: Str) -> Game {
+fn game_after_loading(contents: Str) -> Game {
   var game = Game.new(atlas.valleys)
   expect load(edit game, contents).starts_with("Loaded ")
   game
@@ -61,9 +57,9 @@ test "old track stays only if the file has no track line and the valley is uncha
     (goat_pass.replace("1 4 3 5", "1 4 3 6"), ""),
   )
 
-  var game = game_with("{goat_pass}track s s l\n{old_quarry}track s")
+  var game = game_after_loading("{goat_pass}track s s l\n{old_quarry}track s")
   _ = load(edit game, again)
-  var expected = game_with("{again}\n{old_quarry}track s")
+  var expected = game_after_loading("{again}\n{old_quarry}track s")
   _ = ask(edit expected, "clear")
   _ = ask(edit expected, track)
   expect game == expected
@@ -86,7 +82,7 @@ test "a refusal is one line, and changes nothing" {
     ),
   )
 
-  var game = game_with("{goat_pass}track s")
+  var game = game_after_loading("{goat_pass}track s")
   before = game
   expect load(edit game, "{old_quarry}track s\n{last}") == "Can't load f: {why}."
   expect game == before
@@ -109,7 +105,7 @@ test "a file may have 2 MB" {
 }
 
 test "the game may have 99 valleys, and a name that's listed takes no more room" {
-  var game = game_with(numbered_goats(90))
+  var game = game_after_loading(numbered_goats(90))
   before = game
   expect load(edit game, goat_pass + old_quarry)
     == "Can't load f: the game would have 100 valleys, and the limit is 99."
@@ -121,14 +117,15 @@ test "the game may have 99 valleys, and a name that's listed takes no more room"
 test "hints follow the solution that was loaded last" {
   // With a spare curve, the line can end on one. The surveyor's own ends with a straight.
   roomy = goat_pass.replace("stock 4 5", "stock 4 6")
-  var game = game_with("{roomy}solution s s l l l b+1 l s l r\ntrack s s l l l b+1 l s l")
+  var game = game_after_loading("{roomy}solution s s l l l b+1 l s l r\ntrack s s l l l b+1 l s l")
   expect ask(edit game, "hint") == "The surveyor would lay: r"
   _ = load(edit game, roomy)
   expect ask(edit game, "hint") == "The surveyor would lay: s"
 }
 
 test "a save has every valley, with any solution and always a track line" {
-  var game = game_with("{goat_pass}SOLUTION {goat_line.replace("b+1", "bridge+")}\n{old_quarry}")
+  var game =
+    game_after_loading("{goat_pass}SOLUTION {goat_line.replace("b+1", "bridge+")}\n{old_quarry}")
   _ = ask(edit game, "s s")
   before = game
   expect ask(edit game, "save My Game") == "Saved 10 valleys to My Game."
@@ -150,7 +147,7 @@ type Step =
 test "whatever was played and loaded, a save loads in a new game as the same game" (
   steps: List<Step>,
 ) {
-  var game = game_with(old_quarry)
+  var game = game_after_loading(old_quarry)
   for step in steps {
     _ = match step {
       :lay(move) => ask(edit game, command.spell(move))
@@ -283,7 +280,7 @@ test "a pipe or a device is never read or written, by any name, even one that th
   target: Path = each("/dev/tape", "/dev/null", "pipe", "/dev/pipe")
 
   // The file that the game has loaded becomes a link.
-  var game = game_with(old_quarry)
+  var game = game_after_loading(old_quarry)
   io.remove("f")
   file_details.make_symlink(target, "f")
   file_details.make_symlink(target, "link")
@@ -295,7 +292,7 @@ test "a pipe or a device is never read or written, by any name, even one that th
 }
 
 test "a link to an ordinary file loads, but the file doesn't as a folder" {
-  var game = game_with(goat_pass)
+  var game = game_after_loading(goat_pass)
   file_details.make_symlink("f", "link")
   expect ask(edit game, "load link").starts_with("Loaded 1 valley from link.")
   typed = each("load f/", "load f/.", "load link/")

@@ -1,7 +1,5 @@
 import ./atlas
-import ./samples { built, plain, valley_of }
-
-const winning_line = "s s l l l b+2 s l s s s"
+import ./samples { built, plain, plain_line, valley_of }
 
 // The answer to the last of the lines, in a game on the plain and on a narrow ledge.
 fn after(lines: [Str]) -> Text {
@@ -75,7 +73,7 @@ test "a refused raise or lower is one line that says why, and changes nothing" {
     ("t-1 t-1 s", "lower B3", "the next piece would rise by 3, and the limit is 2"),
     ("b+1", "lower A3", "a bridge at 5 isn't above the ground, at 5"),
     ("t-1", "raise A3", "a tunnel at 5 isn't below the ground, at 5"),
-    (winning_line, "lower B3", "the crossing would clear by 1, and it needs 2"),
+    (plain_line, "lower B3", "the crossing would clear by 1, and it needs 2"),
   )
 
   expect after([line, typed]) == "Can't {typed}: {why}."
@@ -98,22 +96,22 @@ test "each valley keeps its track" {
 test "run works on an unfinished line, and by itself at the summit" {
   expect after(["run"]) == "There's no track to run on."
   expect after(["s", "run"]).ends_with("\nNOT YET: the track ends before the summit.")
-  expect after([winning_line]) == after([winning_line, "run"])
-  expect after([winning_line]).ends_with("its own last car.\nType next for the next valley.")
-  expect after(["{winning_line} s"]).starts_with(after([winning_line]))
+  expect after([plain_line]) == after([plain_line, "run"])
+  expect after([plain_line]).ends_with("its own last car.\nType next for the next valley.")
+  expect after(["{plain_line} s"]).starts_with(after([plain_line]))
 }
 
 test "a valley is marked for as long as its line wins" {
-  expect after([winning_line, "valleys"]) == "> 1. Test Valley (perfect)\n  2. Ledge"
-  expect after([winning_line, "undo", "valleys"]) == "> 1. Test Valley\n  2. Ledge"
+  expect after([plain_line, "valleys"]) == "> 1. Test Valley (perfect)\n  2. Ledge"
+  expect after([plain_line, "undo", "valleys"]) == "> 1. Test Valley\n  2. Ledge"
 }
 
 test "the game ends well only when every valley is solved" {
   var game = Game.new([Valley { ..plain(), cars: 5 }, plain()])
   _ = game.answer("next")
-  expect game.answer(winning_line) is some(first) and first.ends_with("to see which are left.")
+  expect game.answer(plain_line) is some(first) and first.ends_with("to see which are left.")
   _ = game.answer("valley 1")
-  expect game.answer(winning_line) is some(second) and second.ends_with("Well done!")
+  expect game.answer(plain_line) is some(second) and second.ends_with("Well done!")
   expect game.answer("valleys") == "> 1. Test Valley (solved)\n  2. Test Valley (perfect)"
 }
 
@@ -121,7 +119,7 @@ test "reaching the summit without a tail crossing doesn't solve a valley" {
   var game = Game.new([plain(), plain()])
   expect game.answer("s s s r s l s") is some(first) and first.contains("never passes above")
   _ = game.answer("next")
-  expect game.answer(winning_line) is some(second) and second.ends_with("to see which are left.")
+  expect game.answer(plain_line) is some(second) and second.ends_with("to see which are left.")
   expect game.answer("valleys") == "  1. Test Valley\n> 2. Test Valley (perfect)"
 }
 
@@ -138,7 +136,7 @@ test "a hint gives the number to take up, and says when there's nothing to do" {
   var game = Game.new(atlas.valleys)
   _ = game.answer("s s l l s l")
   expect game.answer("hint") == "The surveyor sees no way to win from here. Try: undo 2"
-  expect after([winning_line, "hint"]) == "The surveyor has nothing to add: this line wins."
+  expect after([plain_line, "hint"]) == "The surveyor has nothing to add: this line wins."
   expect after(["next", "hint"]) == "The surveyor finds that this valley can't be won."
 }
 

@@ -1,7 +1,6 @@
 import ./atlas
-import ./command
 import ./railway { Move }
-import ./samples { built, plain, valley_of }
+import ./samples { built, moves_of, plain, valley_of }
 import ./valley { Ground }
 
 const pigtail: [Move] = [:straight, :tunnel(-1), :left, :left, :left, :bridge(2), :left]
@@ -45,7 +44,7 @@ test "the summit stays marked over a tunnel" {
 }
 
 test "the summit's mark doesn't cover the heights of a crossing beside it" {
-  :lay(moves) = command.parse("r s b+2 l s l s s s r s t-1 t+2 r r s r b+2") else panic("pieces")
+  moves = moves_of("r s b+2 l s l s s s r s t-1 t+2 r r s r b+2")
   expect draw(built(atlas.valleys[4], moves)).contains("""
                            14    15   ^20/14 16    18
      2        7    10     ╭─────────┄┄║┄┄┄┄▲┄┄┄───╮

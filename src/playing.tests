@@ -6,7 +6,7 @@ import ./command
 import ./game { Game }
 import ./model { Choice, Laid }
 import ./railway { Railway }
-import ./samples { plain }
+import ./samples { ask, plain }
 import ./surveyor
 import ./valley { Valley }
 
@@ -178,10 +178,6 @@ fn expect_true_run(report: Str, valley: Valley, line: [Laid]) {
   expect report.ends_with("\n\n{expected_verdict(valley, line)}")
 }
 
-fn ask(edit game: Game, typed: Str) -> Text {
-  game.answer(typed) else panic("only quit ends the game")
-}
-
 fn random_choice(edit rng: random.Rng) -> Choice {
   letter = ["s", "l", "r", "b", "t"][rng.below(5)]
   Choice { letter, rise: if letter is "b" | "t" { rng.below(7) - 3 } else { 0 } }
@@ -251,7 +247,7 @@ fn true_shift_reasons(valley: Valley, line: [Laid], at: Int, step: Int) -> List<
 }
 
 // A new game, with the line typed in piece by piece.
-fn game_with(valley: Valley, line: [Laid]) -> Game {
+fn game_after_laying(valley: Valley, line: [Laid]) -> Game {
   var game = Game.new([valley])
   for at, laid in line {
     rise = laid.height - model.end_of(valley, line[..at]).height
@@ -264,7 +260,7 @@ fn game_with(valley: Valley, line: [Laid]) -> Game {
 
 // Raises or lowers what's on each square of a line, and compares with laying it all again.
 fn expect_true_shifts(valley: Valley, line: [Laid]) {
-  before = game_with(valley, line)
+  before = game_after_laying(valley, line)
   for laid in line {
     square = square_name(laid.x, laid.y)
     for (word, done, opposite, step) in [
@@ -280,7 +276,7 @@ fn expect_true_shifts(valley: Valley, line: [Laid]) {
       }
 
       if model.shifted(valley, line, at, step) is some(moved) {
-        var expected = game_with(valley, moved)
+        var expected = game_after_laying(valley, moved)
         news = "{done} the {model.kind_of(moved[at].letter)} on {square} to {moved[at].height}."
         expect game == expected and answer == "{news}\n\n{ask(edit expected, "")}"
         _ = ask(edit game, "{opposite} {square}")

@@ -63,7 +63,7 @@ test "track is refused at its first bad piece" {
   })
 }
 
-test "of several faults, the first in the ticket's order is given" {
+test "of several faults, the one that README.md lists first is given" {
   faulty = "{goat_pass}solution s\ntrack t"
   low = faulty.replace("grade 1", "grade 2")
   expect vet(entry_of(low.replace("Goat Pass", "Ore Road"))) fails :differs_from_built_in

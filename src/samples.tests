@@ -1,5 +1,6 @@
-// Valleys and track that the tests share.
+// The valleys, lines and helpers that the tests share.
 import ./command
+import ./game { Game }
 import ./grid { Square }
 import ./railway { Move, Railway }
 import ./valley { Ground, HeightMap, Stock, Valley }
@@ -25,6 +26,9 @@ pub fn valley_of(take ground: HeightMap) -> Valley {
 // Five squares by five, all at height 5.
 pub fn plain() -> Valley { valley_of(List.filled(5, List<Ground>.filled(5, 5))) }
 
+pub const plain_line = "s s l l l b+2 s l s s s"  // A perfect line on the plain.
+pub const pigtail_line = "s s l l l b+1 l s s"    // A perfect line in valley 1, Pigtail Knoll.
+
 pub fn built(take valley: Valley, moves: [Move]) -> Railway {
   var railway = Railway.new(valley)
   for move in moves { railway.lay(move) }
@@ -35,7 +39,11 @@ pub fn moves_of(typed: Str) -> List<Move> {
   command.parse_moves(typed) catch _ { panic("a line is a list of pieces") }
 }
 
-// The ticket's valleys, as a file has them, down to the ground.
+pub fn ask(edit game: Game, typed: Str) -> Text {
+  game.answer(typed) else panic("only quit ends the game")
+}
+
+// Two valleys that aren't built in, as a file has them, down to the ground.
 pub const goat_pass = """
   valley Goat Pass
   story Mind the goats.

@@ -2,7 +2,7 @@ import random
 import ./atlas
 import ./command
 import ./model
-import ./samples { built, moves_of, plain, valley_of }
+import ./samples { built, moves_of, pigtail_line, plain, valley_of }
 import ./valley { Stock }
 
 test "following the advice lays a perfect line in every valley" {
@@ -49,19 +49,7 @@ fn expect_sound_advice(valley: Valley, moves: [Move], solution: Solution?) {
   }
 }
 
-const first_line: [Move] = [
-  :straight,
-  :straight,
-  :left,
-  :left,
-  :left,
-  :bridge(1),
-  :left,
-  :straight,
-  :straight,
-]
-
-// That line wins the first valley with all of its stock, at nearly the full grade. So with a
+// The first valley's line wins with all of its stock, at nearly the full grade. So with a
 // little more or less stock and a few squares changed, the short cuts are tried at their edges.
 test "the advice agrees with a search of every line" (seed: u32) {
   var rng = random.new(seed), valley = copy atlas.valleys[0]
@@ -81,6 +69,7 @@ test "the advice agrees with a search of every line" (seed: u32) {
   valley.cars += rng.below(2)
 
   // Follow that line for as long as it's allowed, or less, and then wander.
+  first_line = moves_of(pigtail_line)
   var railway = Railway.new(valley), moves = List<Move>()
   for move in first_line.first_items(rng.below(12)) {
     railway.lay(move) catch _ { break }
@@ -148,7 +137,7 @@ test "while the track follows a solution, the hint is its next piece, with no se
 
 test "off a solution the surveyor searches, until taking up brings the track back to it" {
   valley = atlas.valleys[0]
-  solution = Solution.of(valley, first_line)
+  solution = Solution.of(valley, moves_of(pigtail_line))
   wrong_turn = built(valley, moves_of("s s s"))
   expect advise(wrong_turn, solution, steps: 0) == :unsettled
 

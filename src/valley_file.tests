@@ -130,7 +130,7 @@ test "any line is read or refused" (line: Text, at: u8) {
   _ = parse(with_line(Int(at) % 12 + 1, line)) catch _ {}
 }
 
-test "valleys are written as the ticket has them" {
+test "valleys are written in the form that's read, with a blank line between them" {
   first = "{goat_pass}solution {goat_line}\ntrack\n"
   second = "{old_quarry}track s t+1 l b t-2\n"
   expect write(parse(first + second)) == "{first}\n{second}"
