@@ -54,7 +54,7 @@ test "old track stays only if the file has no track line and the valley is uncha
     ("{goat_pass}track", ""),
     ("{goat_pass}track l", "l"),
     (goat_pass.replace("the goats", "the kids"), ""),
-    (goat_pass.replace("1 4 3 5", "1 4 3 6"), ""),
+    (goat_pass.replace("1 3 3 4", "2 3 3 4"), ""),
   )
 
   var game = game_after_loading("{goat_pass}track s s l\n{old_quarry}track s")
@@ -78,7 +78,7 @@ test "a refusal is one line, and changes nothing" {
     ),
     (
       "{renamed}valley Late\nstory Form comes first.\ngrade 0",
-      "line 28: expected grade, then a number from 1 to 9",
+      "line 27: expected grade, then a number from 1 to 9",
     ),
   )
 

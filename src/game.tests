@@ -1,5 +1,5 @@
 import ./atlas
-import ./samples { built, plain, plain_line, valley_of }
+import ./samples { built, goat_line, goat_pass, plain, plain_line, valley_of }
 
 // The answer to the last of the lines, in a game on the plain and on a narrow ledge.
 fn after(lines: [Str]) -> Text {
@@ -168,27 +168,20 @@ test "help names every command" {
 }
 
 expect after(["help"]).contains("\n  raise SQUARE, lower SQUARE\n")
+expect after(["help"]).contains("\n  load FILE ") and after(["help"]).contains("\n  save FILE ")
 expect after(["help"]).contains("you get a warning first")
 
-test "help explains files, with a valley that loads" {
-  help = after(["help"])
-  expect help.contains("\n  load FILE ") and help.contains("\n  save FILE ")
+const readme: Str = embed "../README.md"
 
-  sample = help.cut_text("in this order:\n").1 else ""
-  expect valley_file.parse(sample) returns [entry] and entry.valley.name == "Goat Pass"
-  expect vet(valley_file.parse(sample)[0]) succeeds
-}
-
-const readme: [u8] = embed "../README.md"
-
-test "every file that help or the README shows can be loaded as it stands" {
-  page = each(after(["help"]), readme.utf8_lossy())
+test "the file that help or the README shows is Goat Pass, and can be loaded as it stands" {
+  page = each(after(["help"]), Text(readme))
   samples = page.split_text("\n\n").filter(block => block.contains("  ground "))
-  expect not samples.is_empty()
-  for sample in samples {
-    indented = sample.lines().filter(line => line.starts_with("  "))
-    for entry in valley_file.parse(indented.join("\n")) { expect vet(entry) succeeds }
-  }
+  expect samples.size == 1
+
+  // In the help, the sample follows the words that introduce it.
+  entries = valley_file.parse(samples[0].cut_text("in this order:\n").1 else samples[0])
+  expect entries == valley_file.parse("{goat_pass}solution {goat_line}\ntrack s s")
+  expect vet(entries[0]) succeeds
 }
 
 test "every example that the game gives can be typed as it stands" {

@@ -43,7 +43,8 @@ pub fn ask(edit game: Game, typed: Str) -> Text {
   game.answer(typed) else panic("only quit ends the game")
 }
 
-// Two valleys that aren't built in, as a file has them, down to the ground.
+// Two valleys that aren't built in, as a file has them, down to the ground. Goat Pass is the one in
+// the help.
 pub const goat_pass = """
   valley Goat Pass
   story Mind the goats.
@@ -56,7 +57,6 @@ pub const goat_pass = """
   ground 1 2 2 5
   ground 0 0 1 5
   ground 1 3 3 4
-  ground 1 4 3 5
 
   """
 

@@ -4,7 +4,7 @@ fn goats() -> Valley {
   Valley {
     name: "Goat Pass",
     story: "Mind the goats.",
-    ground: [[1, 2, 2, 5], [0, 0, 1, 5], [1, 3, 3, 4], [1, 4, 3, 5]],
+    ground: [[1, 2, 2, 5], [0, 0, 1, 5], [1, 3, 3, 4]],
     station_row: 1,
     station_height: 0,
     summit: Square { column: 3, row: 1 },
@@ -15,7 +15,7 @@ fn goats() -> Valley {
   }
 }
 
-// Goat Pass, with one of its twelve lines replaced.
+// Goat Pass, with one of its eleven lines replaced.
 fn with_line(number: Int, line: Str) -> Text {
   var lines = goat_pass.lines()
   lines[number - 1] = line
@@ -42,7 +42,7 @@ test "comments, blank lines, spaces, line endings and the case of keywords don't
 test "a file holds several valleys, whose names differ" {
   expect parse(goat_pass + with_line(1, "valley goat  pass #2")).map(entry => entry.valley.name)
     == ["Goat Pass", "goat  pass #2"]
-  expect mistake_in(goat_pass + goat_pass) == "13: a name that the file hasn't used yet"
+  expect mistake_in(goat_pass + goat_pass) == "12: a name that the file hasn't used yet"
 }
 
 test "a name is taken as written, even if it's a built-in valley's heading" {
@@ -64,10 +64,10 @@ test "each line may go up to its limits" {
     (6, "stock 0 0 0 0"),
     (6, "stock 99 99 99 99"),
     (7, "station 1 99"),
-    (7, "station 4 0"),
+    (7, "station 3 0"),
     (8, "summit A1"),
-    (8, "summit D4"),
-    (12, "ground 0 99 0 99"),
+    (8, "summit D3"),
+    (11, "ground 0 99 0 99"),
   )
 
   expect parse(with_line(number, line)) succeeds
@@ -86,9 +86,9 @@ test "a line that's out of form is refused by its number, with what's allowed th
     (5, "cars 0|cars 100|cars 99999999999999999999", "cars, then a number from 1 to 99"),
     (6, "stock 1 1 1|stock 1 1 1 1 1|stock 1 1 1 100|stock -1 1 1 1", "stock, then the straights"),
     (7, "station 2|station 0 0|station 2 100", "station, then a row from 1 to 99 and a height"),
-    (7, "station 5 0", "a station beside the ground, in a row from 1 to 4"),
+    (7, "station 4 0", "a station beside the ground, in a row from 1 to 3"),
     (8, "summit|summit D|summit D0|summit 22|summit é2|summit D 2", "summit, then a square"),
-    (8, "summit E1|summit A5", "a summit on the ground, from A1 to D4"),
+    (8, "summit E1|summit A4", "a summit on the ground, from A1 to D3"),
     (9, "ground|ground 1 2 2 100|ground{" 1".repeat(27)}|track", "ground, then 1 to 26 heights"),
     (
       10,
@@ -96,8 +96,8 @@ test "a line that's out of form is refused by its number, with what's allowed th
       "ground, then 4 heights from 0 to 99",
     ),
     (10, "grund 0 0 1 5|cars 4", "ground, solution, track, valley or the end of the file"),
-    (12, "solution s x|solution undo", "solution, then pieces as typed in play"),
-    (12, "track b+10|track l+1", "track, then pieces as typed in play"),
+    (11, "solution s x|solution undo", "solution, then pieces as typed in play"),
+    (11, "track b+10|track l+1", "track, then pieces as typed in play"),
   )
 
   for line in lines.split('|') {
@@ -107,9 +107,9 @@ test "a line that's out of form is refused by its number, with what's allowed th
 
 test "the optional lines come once each, in order" {
   expect mistake_in("{goat_pass}solution\n{each("solution", "ground 1 1 1 1")}")
-    == "14: track, valley or the end of the file"
+    == "13: track, valley or the end of the file"
   expect mistake_in("{goat_pass}track\n{each("track", "solution")}")
-    == "14: valley or the end of the file"
+    == "13: valley or the end of the file"
 }
 
 test "skipped lines are counted, and a file can't end too soon" {
@@ -127,7 +127,7 @@ test "the ground may have 26 columns and 99 rows" {
 }
 
 test "any line is read or refused" (line: Text, at: u8) {
-  _ = parse(with_line(Int(at) % 12 + 1, line)) catch _ {}
+  _ = parse(with_line(Int(at) % 11 + 1, line)) catch _ {}
 }
 
 test "valleys are written in the form that's read, with a blank line between them" {
