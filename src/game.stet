@@ -11,7 +11,7 @@ import ./railway {
   Move, Railway, Shift, can_shift, is_legal, is_meant_by, is_shifted, piece_before,
 }
 import ./surveyor
-import ./train { wins }
+import ./train { Standing, standing }
 import ./valley { Valley }
 import ./valley_file { Entry, Malformed }
 import ./wording
@@ -138,19 +138,6 @@ fn Game.inspection(self) -> Text {
   var report = "{@view()}\n\n{profile.draw(railway)}\n\n{logbook.tell(railway, journey)}"
   if journey.verdict is :won(_, _) { report += "\n{@farewell()}" }
   report
-}
-
-type Standing = unsolved | solved | perfect
-
-fn standing(railway: Railway) -> Standing {
-  // Reaching the summit isn't enough, and only passing above the last car is perfect.
-  claim (result != :unsolved) == wins(railway, 1)
-  claim (result == :perfect) == wins(railway, railway.valley.cars)
-
-  match train.run(railway).verdict {
-    :won(_, car) => if car == railway.valley.cars { :perfect } else { :solved }
-    :short_of_summit | :no_tail_crossing => :unsolved
-  }
 }
 
 fn Game.farewell(self) -> Text {

@@ -53,7 +53,7 @@ fn verdict(railway: Railway, journey: Journey) -> Text {
       The line has to cross over itself after a loop of at most {wording.pieces(valley.cars)}.
       """
     :won(at, car) => {
-      praise = if car == valley.cars {
+      praise = if journey.verdict.standing(valley) == :perfect {
         "SOLVED, with a perfect line: the engine passes above its own last car."
       } else {
         "SOLVED: the engine passes above {car_name(car, valley)}.\n"

@@ -20,11 +20,7 @@ pub fn Solution.of(valley: Valley, moves: [Move]) -> Solution? {
   }
 
   line = replay(valley, moves) catch _ { return none }
-  if train.run(line).verdict is :won(_, car) and car == valley.cars {
-    Solution { line }
-  } else {
-    none
-  }
+  if train.standing(line) == :perfect { Solution { line } } else { none }
 }
 
 // True if the track is the start of this solution, or all of it.

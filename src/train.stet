@@ -3,6 +3,7 @@
 // The engine is vehicle 0, and each car is one piece behind the one before. So with the engine on
 // piece `at`, car `n` is on piece `at - n`, or still in the station if that's negative.
 import ./railway { Piece, Railway }
+import ./valley { Valley }
 
 // What's in the engine's own square, on the other level.
 pub type Sight =
@@ -114,4 +115,22 @@ pub fn run(railway: Railway) -> Journey {
   }
 
   Journey { sights, verdict: if railway.reaches_summit() { verdict } else { :short_of_summit } }
+}
+
+pub type Standing = unsolved | solved | perfect
+
+pub fn Verdict.standing(self, valley: Valley) -> Standing {
+  match self {
+    :won(_, car) => if car == valley.cars { :perfect } else { :solved }
+    :short_of_summit | :no_tail_crossing => :unsolved
+  }
+}
+
+// Runs the train, and rates the line.
+pub fn standing(railway: Railway) -> Standing {
+  // Reaching the summit isn't enough, and only passing above the last car is perfect.
+  claim (result != :unsolved) == wins(railway, 1)
+  claim (result == :perfect) == wins(railway, railway.valley.cars)
+
+  run(railway).verdict.standing(railway.valley)
 }

@@ -1,7 +1,6 @@
 import ./grid { Square }
 import ./railway { Move }
 import ./samples { built, plain }
-import ./valley { Valley }
 
 // A loop of four pieces from B3 back to B3, and then on to a summit at B4.
 fn pigtail(first: Move, second: Move, cars: Int) -> Railway {
@@ -34,6 +33,11 @@ test "a tail crossing doesn't win without the summit" {
   var railway = pigtail(:straight, :bridge(2), 4)
   railway.take_up(each(1, 7))
   expect run(railway).verdict == :short_of_summit
+}
+
+test "a win is perfect only above the last car" {
+  expect [3, 4, 5].map(cars => standing(pigtail(:straight, :bridge(2), cars)))
+    == [:unsolved, :perfect, :solved]
 }
 
 test "of two tail crossings, the one nearest the last car is named" {
