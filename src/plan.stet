@@ -130,7 +130,7 @@ fn Plan.draw_summit(edit self, railway: Railway) {
 }
 
 fn plan_of(railway: Railway) -> Plan {
-  track = [railway.start()] + railway.pieces
+  track = railway.with_station()
   var plan = Plan.new(track)
   plan.draw_ground(railway)
   plan.draw_track(railway)

@@ -43,7 +43,7 @@ fn ground_under(railway: Railway, piece: Piece) -> Int {
 }
 
 pub fn draw(railway: Railway) -> Text {
-  track = [railway.start()] + railway.pieces
+  track = railway.with_station()
   summit = railway.valley.summit_height()
   heights = track.flat_map(piece => [piece.height, ground_under(railway, piece)])
   var chart = Chart.new(heights + [Int(summit)])

@@ -154,6 +154,16 @@ pub fn Railway.new(take valley: Valley) -> Railway {
 
 pub fn Railway.start(self) -> Piece { platform(@valley) }
 
+// All the track that's drawn: the station's platform, and then the pieces.
+pub fn Railway.with_station(self) -> List<Piece> { [@start()] + @pieces }
+
+// The piece that piece `at` joins. The first joins the station's platform.
+fn Railway.leading_to(self, at: Size) -> Piece {
+  require at < @pieces.size
+
+  if at == 0 { @start() } else { @pieces[at - 1] }
+}
+
 // The piece that the next one has to join.
 pub fn Railway.end(self) -> Piece {
   claim result == piece_before(@valley, @pieces, @pieces.size)
@@ -197,10 +207,15 @@ fn is_straight_across(a: Piece, b: Piece) -> Bool {
     and (a.enters == b.enters.left() or a.enters == b.enters.right())
 }
 
+// Returns the rise from one piece to the next, if it's steeper than the valley allows.
+fn too_steep_rise(valley: Valley, from: Piece, to: Piece) -> Int? {
+  rise = to.height - from.height
+  if rise.abs() > valley.max_grade { rise } else { none }
+}
+
 // Fails if the piece is too far above or below the one before, or on the wrong side of the ground.
 fn check_height(valley: Valley, before: Piece, piece: Piece) {
-  rise = piece.height - before.height
-  if rise.abs() > valley.max_grade { fail Refusal.too_steep(rise) }
+  if too_steep_rise(valley, before, piece) is some(rise) { fail Refusal.too_steep(rise) }
 
   ground = valley.ground_at(piece.square) else panic("the piece is inside the valley")
   if piece.kind == :bridge and piece.height <= ground {
@@ -311,14 +326,13 @@ pub fn Railway.shift(edit self, square: Square, shift: Shift) -> Piece {
     else fail Refusal.nothing_to_shift
   moved = Piece { ..@pieces[at], height: @pieces[at].height + shift.step }
 
-  check_height(@valley, @pieces.get(at - 1) else @start(), moved)
+  check_height(@valley, @leading_to(at), moved)
   for index, other in @pieces {
     if index != at { check_crossing(@valley, other, moved) }
   }
 
-  if @pieces.get(at + 1) is some(next) {
-    rise = next.height - moved.height
-    if rise.abs() > @valley.max_grade { fail Refusal.next_too_steep(rise) }
+  if @pieces.get(at + 1) is some(next) and too_steep_rise(@valley, moved, next) is some(rise) {
+    fail Refusal.next_too_steep(rise)
   }
 
   @pieces[at] = moved
@@ -454,5 +468,5 @@ fn move_between(before: Piece, piece: Piece) -> Move {
 pub fn Railway.moves(self) -> List<Move> {
   claim is_laid_by(self, result)
 
-  List.filled_by(@pieces.size, at => move_between(@pieces.get(at - 1) else @start(), @pieces[at]))
+  List.filled_by(@pieces.size, at => move_between(@leading_to(at), @pieces[at]))
 }
