@@ -20,13 +20,16 @@ pub type Command =
   | help
   | quit
 
+// What a command does with its file.
+pub type Access = load | save
+
 pub type Typo =
   | unknown(word: Text)
   | bad_rise(word: Text)
   | rise_on_ground(word: Text)
   | bad_count
   | no_square(Shift)
-  | no_file(command: Text)
+  | no_file(Access)
 
 // A sign alone means one, and no sign means level.
 fn parse_rise(text: Str) -> Rise? {
@@ -66,42 +69,61 @@ pub fn cut_keyword(line: Str) -> (Text, Str) {
   (word.lower_ascii(), trimmed[word.size..].trim())
 }
 
-fn parse_shift(shift: Shift, line: Str) -> Command {
-  :shift(Square.from_name(cut_keyword(line).1) else fail Typo.no_square(shift), shift)
+// The commands that take nothing after them.
+table lone_command(keyword: Str) -> Command? {
+  "clear"                 => :clear
+  "plan" or "map"         => :plan
+  "profile"               => :profile
+  "run"                   => :run
+  "hint"                  => :hint
+  "valleys" or "valley"   => :valleys
+  "next"                  => :next
+  "help" or "?"           => :help
+  "quit" or "q" or "exit" => :quit
+  else                    => none
 }
 
-// The command is complete, so any word that's left over doesn't belong.
-fn complete(take wanted: Command, left_over: [Str]) -> Command {
-  if left_over.first() is some(word) { fail Typo.unknown(word) }
-  wanted
+// Fails at the first word that's left over after a whole command.
+fn check_end(left_over: Str) {
+  if not left_over.is_empty() { fail Typo.unknown(cut_keyword(left_over).0) }
 }
 
-// A blank line lays no pieces.
+// No count means one.
+fn parse_count(text: Str) -> Positive? {
+  if text.is_empty() { 1 } else { Positive.of(try text.to_int()) }
+}
+
+fn parse_valley_number(text: Str) -> Int {
+  (word, left_over) = cut_keyword(text)
+  number = word.to_int() else fail Typo.unknown(word)
+  check_end(left_over)
+  number
+}
+
+fn parse_shift(shift: Shift, text: Str) -> Command {
+  :shift(Square.from_name(text) else fail Typo.no_square(shift), shift)
+}
+
+fn parse_file(access: Access, text: Str) -> Text {
+  if text.is_empty() { fail Typo.no_file(access) }
+  text
+}
+
+// A line that doesn't begin with a command is a list of pieces, which is empty if it's blank.
 pub fn parse(line: Str) -> Command {
-  lowered = line.lower_ascii()
-  words = lowered.words().list()
-  match words {
-    ["undo" | "u"] => :undo(1)
-    ["undo" | "u", count] =>
-      :undo(Positive.of(count.to_int() else fail Typo.bad_count) else fail Typo.bad_count)
-    ["undo" | "u", ..] => fail Typo.bad_count
-    ["clear", ..] => complete(:clear, words[1..])
-    ["raise", ..] => parse_shift(:raise, line)
-    ["lower", ..] => parse_shift(:lower, line)
-    ["plan" | "map", ..] => complete(:plan, words[1..])
-    ["profile", ..] => complete(:profile, words[1..])
-    ["run", ..] => complete(:run, words[1..])
-    ["hint", ..] => complete(:hint, words[1..])
-    ["valley", number, ..] =>
-      complete(:valley(number.to_int() else fail Typo.unknown(number)), words[2..])
-    ["valleys" | "valley", ..] => complete(:valleys, words[1..])
-    ["next", ..] => complete(:next, words[1..])
-    ["load" | "save"] => fail Typo.no_file(words[0])
-    ["load", ..] => :load(cut_keyword(line).1)
-    ["save", ..] => :save(cut_keyword(line).1)
-    ["help" | "?", ..] => complete(:help, words[1..])
-    ["quit" | "q" | "exit", ..] => complete(:quit, words[1..])
-    else => :lay(parse_moves(line))
+  (keyword, rest) = cut_keyword(line)
+  match keyword {
+    "undo" | "u" => :undo(parse_count(rest) else fail Typo.bad_count)
+    "raise" => parse_shift(:raise, rest)
+    "lower" => parse_shift(:lower, rest)
+    "valley" if not rest.is_empty() => :valley(parse_valley_number(rest))
+    "load" => :load(parse_file(:load, rest))
+    "save" => :save(parse_file(:save, rest))
+    else => {
+      wanted = lone_command(keyword) else return :lay(parse_moves(line))
+      check_end(rest)
+      wanted
+    }
   }
 }
 

@@ -8,8 +8,8 @@ expect parse("undo") == :undo(1) and parse("u 3") == :undo(3)
 expect parse("valley 2") == :valley(2) and parse("valley") == :valleys
 expect parse(" LOAD \t My  Goats.txt ") == :load("My  Goats.txt")
 expect parse("Save s l") == :save("s l")
-expect parse("load ") fails :no_file("load")
-expect parse("SAVE") fails :no_file("save")
+expect parse("load ") fails :no_file(:load)
+expect parse("SAVE") fails :no_file(:save)
 expect parse("loadx") fails :unknown("loadx")
 
 test "a short or other name means the same as the one in the help" {

@@ -1,7 +1,7 @@
 // What the game says about a valley, its track and the player's mistakes.
 import printf
 import system { FsError }
-import ./command { Typo }
+import ./command { Access, Typo }
 import ./puzzle { FaultyValley, TooManyValleys, max_valleys }
 import ./railway { Piece, Railway, Refusal, Shift }
 import ./surveyor { Advice }
@@ -140,13 +140,11 @@ pub fn typo(mistake: Typo) -> Text {
     :rise_on_ground(word) => "{quoted(word)} can't have a slope: it follows the ground."
     :bad_count => "Say how many pieces to take up, as in: undo 3"
     :no_square(shift) => "Say which square, as in: {shift.name} C2"
-    :no_file(word) => "Say which file, as in: {word} valleys.txt"
+    :no_file(access) => "Say which file, as in: {access.name} valleys.txt"
   }
 }
 
 pub fn file_name(file: Str) -> Text { printf.replace_control_chars(file) }
-
-pub type Access = load | save
 
 pub table file_trouble(access: Access, reason: FsError) -> Str {
   _     | :missing or :not_folder => "there's no such file or folder"
