@@ -2,6 +2,7 @@
 import printf
 import system { FsError }
 import ./command { Access, Typo }
+import ./disk
 import ./puzzle { FaultyValley, TooManyValleys, max_valleys }
 import ./railway { Piece, Railway, Refusal, Shift }
 import ./surveyor { Advice }
@@ -146,7 +147,7 @@ pub fn typo(mistake: Typo) -> Text {
 
 pub fn file_name(file: Str) -> Text { printf.replace_control_chars(file) }
 
-pub table file_trouble(access: Access, reason: FsError) -> Str {
+pub table file_trouble(access: Access, reason: FsError) -> Text {
   _     | :missing or :not_folder => "there's no such file or folder"
   _     | :denied or :read_only   => "permission is denied"
   _     | :is_folder              => "it's a folder"
@@ -156,7 +157,7 @@ pub table file_trouble(access: Access, reason: FsError) -> Str {
   _     | :not_utf8               => "its name has a character that can't be read"
   _     | :full                   => "the disk is full"
   _     | :busy or :changed       => "another program is using it"
-  :load | :too_large              => "it's larger than 2 MB"
+  :load | :too_large              => "it's larger than {disk.max_file_megabytes} MB"
   :save | :too_large              => "the system won't allow a file that large"
   :save | :exists                 => "it already exists. Save again to replace it"
   _     | _                       => "the system reported an error"
