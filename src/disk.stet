@@ -48,18 +48,24 @@ fn obstacle_at(path: Path) -> FsError? {
   }
 }
 
-// Fails with :exists if there's an ordinary file, even one that appears in the meantime.
-fn create(path: Path, text: Str) {
+pub type SaveOutcome = saved | already_exists
+
+// Leaves any ordinary file alone, even one that appears in the meantime.
+fn create(path: Path, text: Str) -> SaveOutcome {
   // A link may lead to a name that's free.
   io.save_new(file_details.resolve_link(path), text) catch io.Error { reason: :exists, .. } {
-    fail io.error(path, obstacle_at(path) else :exists)
+    if obstacle_at(path) is some(reason) { fail io.error(path, reason) }
+    return :already_exists
   }
+
+  :saved
 }
 
-fn overwrite(path: Path, text: Str) {
+fn overwrite(path: Path, text: Str) -> SaveOutcome {
   // io.save refuses a folder, but would write straight into a pipe or a device that's in /dev.
   if obstacle_at(path) == :not_file { fail io.error(path, :not_file) }
   io.save(path, text)
+  :saved
 }
 
 // A disk can fail just after the file is in place, as its folder is synced. The old file is gone by
@@ -71,7 +77,7 @@ fn is_saved_despite(error: io.Error, path: Path, text: Str) -> Bool {
 }
 
 // Writes the file in one step, so it never holds a part of the text.
-pub fn save(file: Str, text: Str, may_replace: Bool) {
+pub fn save(file: Str, text: Str, may_replace: Bool) -> SaveOutcome {
   check_name_is_readable(file)
   check_name_suits_a_file(file)
 
@@ -79,7 +85,7 @@ pub fn save(file: Str, text: Str, may_replace: Bool) {
   {
     if may_replace { overwrite(path, text) } else { create(path, text) }
   } catch error {
-    if is_saved_despite(error, path, text) { return }
+    if is_saved_despite(error, path, text) { return :saved }
     fail blame_any_link_loop(path, error)
   }
 }

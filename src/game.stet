@@ -3,6 +3,7 @@ import io
 import ./command { Command }
 import ./disk
 import ./grid { Square }
+import ./known_files { KnownFiles }
 import ./logbook
 import ./plan
 import ./profile
@@ -20,13 +21,12 @@ import ./wording
 pub type Game {
   pub readonly puzzles: List<Puzzle>,
   pub readonly current: Size,
-  // The names, as typed, that this game has loaded, saved or warned of. A save may replace these.
-  known_files: Set<Text> = Set(),
+  known_files: KnownFiles = KnownFiles.new(),
 } where current < puzzles.size
 
 pub fn Game.new(valleys: [Valley]) -> Game {
   require not valleys.is_empty()
-  claim result.puzzles.size == valleys.size and result.known_files.is_empty()
+  claim result.puzzles.size == valleys.size and result.known_files.names.is_empty()
   claim every at, puzzle in result.puzzles {
     puzzle.railway.valley == valleys[at]
       and puzzle.railway.pieces.is_empty()
@@ -111,13 +111,13 @@ spec fn keeps_the_unnamed(before: [Puzzle], after: [Puzzle], entries: [Entry]) -
 }
 
 // A file becomes known only when the player names it, and is told that it's loaded, saved or there.
-spec fn learns_only(before: Set<Text>, after: Set<Text>, file: Str, answer: Str) -> Bool {
-  every known in after {
-    before.has(known)
+spec fn learns_only(before: KnownFiles, after: KnownFiles, file: Str, answer: Str) -> Bool {
+  every known in after.names {
+    before.names.has(known)
       or (known == file
         and (answer.starts_with("Loaded ")
           or answer.starts_with("Saved ")
-          or answer.ends_with("it already exists. Save again to replace it.")))
+          or answer == wording.save_warning(file)))
   }
 }
 
@@ -301,7 +301,7 @@ fn Game.load(edit self, file: Str) -> Text {
   {
     entries = valley_file.parse(disk.read(file))
     @add(entries)
-    @known_files.add(file)
+    @known_files.note_loaded(file)
     "Loaded {wording.valleys(entries.size)} from {name}.\n\n{@opening()}"
   } catch refusal {
     why: Text = match refusal {
@@ -318,17 +318,18 @@ fn Game.load(edit self, file: Str) -> Text {
 fn Game.save(edit self, file: Str) -> Text {
   claim @puzzles == old @puzzles and @current == old @current
   claim learns_only(old @known_files, @known_files, file, result)
-  claim before io.save(_, _, _) { (old @known_files).has(file) }
+  claim before io.save(_, _, _) { (old @known_files).names.has(file) }
 
   name = wording.file_name(file)
   text = valley_file.write(@puzzles.map(puzzle => puzzle.entry()))
-  disk.save(file, text, may_replace: @known_files.has(file)) catch error {
-    if error.reason == :exists { @known_files.add(file) }
+  outcome = @known_files.save(file, text) catch error {
     return "Can't save {name}: {wording.file_trouble(:save, error.reason)}."
   }
 
-  @known_files.add(file)
-  "Saved {wording.valleys(@puzzles.size)} to {name}."
+  match outcome {
+    :saved => "Saved {wording.valleys(@puzzles.size)} to {name}."
+    :already_exists => wording.save_warning(file)
+  }
 }
 
 // Returns none when the player quits.
@@ -350,7 +351,7 @@ pub fn Game.answer(edit self, line: Str) -> Text? {
   // io.save is the only way to replace a file, and it's used only to save to a known name.
   claim never uses files except [files.read, io.save, io.save_new]
   claim before io.save(_, _, _) {
-    command.parse(line) returns :save(file) and (old @known_files).has(file)
+    command.parse(line) returns :save(file) and (old @known_files).names.has(file)
   }
 
   claim if command.parse(line) returns wanted {

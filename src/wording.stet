@@ -147,6 +147,10 @@ pub fn typo(mistake: Typo) -> Text {
 
 pub fn file_name(file: Str) -> Text { printf.replace_control_chars(file) }
 
+pub fn save_warning(file: Str) -> Text {
+  "Can't save {file_name(file)}: it already exists. Save again to replace it."
+}
+
 pub table file_trouble(access: Access, reason: FsError) -> Text {
   _     | :missing or :not_folder => "there's no such file or folder"
   _     | :denied or :read_only   => "permission is denied"
@@ -159,7 +163,6 @@ pub table file_trouble(access: Access, reason: FsError) -> Text {
   _     | :busy or :changed       => "another program is using it"
   :load | :too_large              => "it's larger than {disk.max_file_megabytes} MB"
   :save | :too_large              => "the system won't allow a file that large"
-  :save | :exists                 => "it already exists. Save again to replace it"
   _     | _                       => "the system reported an error"
 }
 
