@@ -4,17 +4,18 @@ import ./command { Command }
 import ./disk
 import ./grid { Square }
 import ./known_files { KnownFiles }
+import ./listing { TooManyValleys, has_listed_soundly }
 import ./logbook
 import ./plan
 import ./profile
-import ./puzzle { FaultyValley, Puzzle, TooManyValleys, is_fit_to_play, max_valleys, vet }
+import ./puzzle { FaultyValley, Puzzle }
 import ./railway {
   Move, Railway, Shift, can_shift, is_legal, is_meant_by, is_shifted, piece_before,
 }
 import ./surveyor
 import ./train { Standing, standing }
 import ./valley { Valley }
-import ./valley_file { Entry, Malformed }
+import ./valley_file { Malformed }
 import ./wording
 
 // Each valley keeps its track while the player is in another.
@@ -91,22 +92,6 @@ spec fn valley_after(game: Game, wanted: Command) -> Int {
     :valley(number) if 1 <= number <= game.puzzles.size => number - 1
     :next if game.current + 1 < game.puzzles.size => game.current + 1
     else => game.current
-  }
-}
-
-// Each name keeps its number, and any valley that's new or has changed is fit to play.
-spec fn has_listed_soundly(before: [Puzzle], after: [Puzzle]) -> Bool {
-  before.size <= after.size
-    and (every at, puzzle in before { after[at].railway.valley.name == puzzle.railway.valley.name })
-    and every at, puzzle in after {
-      (at < before.size and puzzle == before[at]) or is_fit_to_play(puzzle.railway.valley)
-    }
-}
-
-// A valley that the entries don't name is left as it was, with its track.
-spec fn keeps_the_unnamed(before: [Puzzle], after: [Puzzle], entries: [Entry]) -> Bool {
-  before.size <= after.size and every at, puzzle in before {
-    after[at] == puzzle or any entry in entries { entry.valley.name == puzzle.railway.valley.name }
   }
 }
 
@@ -221,77 +206,6 @@ fn Game.valley_list(self) -> Text {
   lines.join("\n")
 }
 
-fn Game.position_of(self, name: Str) -> Size? {
-  @puzzles.find_where(puzzle => puzzle.railway.valley.name == name)
-}
-
-// Lists a puzzle under the number that its name has, or else last, and returns its position.
-fn Game.place(edit self, take puzzle: Puzzle, has_track_line: Bool) -> Size {
-  spec before = old @puzzles
-  claim result <= before.size and @puzzles.size == max(before.size, result + 1)
-  claim every at, listed in before {
-    if at < result { listed.railway.valley.name != puzzle.railway.valley.name }
-  }
-
-  claim if result < before.size {
-    before[result].railway.valley.name == puzzle.railway.valley.name
-  }
-
-  claim every at, listed in before { at == result or @puzzles[at] == listed }
-
-  // The old track stays only if there's no track line, and the valley is unchanged.
-  claim @puzzles[result]
-    == if result < before.size
-        and not has_track_line
-        and before[result].railway.valley == puzzle.railway.valley {
-          Puzzle { ..puzzle, railway: before[result].railway }
-        } else {
-          puzzle
-        }
-
-  at = @position_of(puzzle.railway.valley.name) else {
-    @puzzles.push(puzzle)
-    return @puzzles.size - 1
-  }
-
-  edit listed = @puzzles[at]
-  listed.solution = puzzle.solution
-  if has_track_line or listed.railway.valley != puzzle.railway.valley {
-    listed.railway = puzzle.railway
-  }
-
-  at
-}
-
-// Lists a file's valleys, and moves to the first of them that's unsolved, or else to the first.
-fn Game.add(edit self, entries: [Entry]) {
-  require not entries.is_empty()
-  claim if fails { self == old self }
-  claim has_listed_soundly(old @puzzles, @puzzles)
-  claim keeps_the_unnamed(old @puzzles, @puzzles, entries)
-
-  count = @puzzles.size + entries.count(entry => @position_of(entry.valley.name) is none)
-  if count > max_valleys { fail TooManyValleys { count } }
-
-  // Every valley is checked before any is listed.
-  var vetted = List<Puzzle>()
-  for at, entry in entries {
-    invariant vetted.size == at and every earlier, puzzle in vetted {
-      puzzle.railway.valley == entries[earlier].valley and is_fit_to_play(puzzle.railway.valley)
-    }
-
-    vetted.push(vet(entry) catch fault { fail FaultyValley { valley: entry.valley, fault } })
-  }
-
-  var positions = List<Size>()
-  for at, puzzle in vetted {
-    positions.push(@place(puzzle, entries[at].track is not none))
-  }
-
-  @current =
-    positions.first_where(at => standing(@puzzles[at].railway) == :unsolved) else positions[0]
-}
-
 fn Game.load(edit self, file: Str) -> Text {
   claim has_listed_soundly(old @puzzles, @puzzles)
   claim self == old self or result.starts_with("Loaded ")
@@ -300,7 +214,7 @@ fn Game.load(edit self, file: Str) -> Text {
   name = wording.file_name(file)
   {
     entries = valley_file.parse(disk.read(file))
-    @add(entries)
+    @current = listing.merge_valleys(edit @puzzles, entries)
     @known_files.note_loaded(file)
     "Loaded {wording.valleys(entries.size)} from {name}.\n\n{@opening()}"
   } catch refusal {

@@ -1,4 +1,5 @@
 import ./atlas
+import ./puzzle { vet }
 import ./samples { built, goat_line, goat_pass, plain, plain_line, valley_of }
 
 // The answer to the last of the lines, in a game on the plain and on a narrow ledge.

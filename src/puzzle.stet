@@ -97,7 +97,3 @@ pub fn vet(entry: Entry, steps: Size = surveyor.work_limit) -> Puzzle {
 }
 
 pub data FaultyValley { valley: Valley, fault: Fault }
-
-pub const max_valleys = 99
-
-pub data TooManyValleys { count: Int }

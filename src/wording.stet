@@ -3,7 +3,8 @@ import printf
 import system { FsError }
 import ./command { Access, Typo }
 import ./disk
-import ./puzzle { FaultyValley, TooManyValleys, max_valleys }
+import ./listing { TooManyValleys, max_valleys }
+import ./puzzle { FaultyValley }
 import ./railway { Piece, Railway, Refusal, Shift }
 import ./surveyor { Advice }
 import ./valley { Kind, Valley }
