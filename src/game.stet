@@ -13,7 +13,7 @@ import ./railway {
   Move, Railway, Shift, can_shift, is_legal, is_meant_by, is_shifted, piece_before,
 }
 import ./surveyor
-import ./train { Standing, standing }
+import ./train
 import ./valley { Valley }
 import ./valley_file { Malformed }
 import ./wording
@@ -117,21 +117,12 @@ pub fn Game.opening(self) -> Text {
 // Prints the plan and the profile, and then runs the train.
 fn Game.inspection(self) -> Text {
   railway = @railway()
-  if railway.pieces.is_empty() { return "There's no track to run on." }
+  if railway.pieces.is_empty() { return wording.nothing_to_run }
 
   journey = train.run(railway)
   var report = "{@view()}\n\n{profile.draw(railway)}\n\n{logbook.tell(railway, journey)}"
-  if journey.verdict is :won(_, _) { report += "\n{@farewell()}" }
+  if journey.verdict is :won(_, _) { report += "\n{wording.farewell(@puzzles, @current)}" }
   report
-}
-
-fn Game.farewell(self) -> Text {
-  if @puzzles.all(puzzle => standing(puzzle.railway) != :unsolved) {
-    return "Every valley has its railway. Well done!"
-  }
-
-  if @current + 1 < @puzzles.size { return "Type next for the next valley." }
-  "Type valleys to see which are left."
 }
 
 // A line that has just reached the summit is inspected without being asked.
@@ -148,9 +139,9 @@ fn Game.lay(edit self, moves: [Move]) -> Text {
     invariant has_added((old self).railway(), @railway(), moves[..laid])
 
     @puzzles[@current].railway.lay(move) catch reason {
-      refusal = "Can't lay {command.spell(move)}: {wording.refusal(reason, @railway().valley)}."
+      refusal = wording.cannot_lay(move, reason, @railway().valley)
       if laid == 0 { return refusal }
-      return "{@progress()}\n\nLaid {laid} of {wording.pieces(moves.size)}. {refusal}"
+      return "{@progress()}\n\n{wording.laid_some(laid, moves.size)} {refusal}"
     }
   }
 
@@ -163,10 +154,10 @@ fn Game.take_up(edit self, wanted: Int) -> Text {
   claim has_taken_up((old self).railway(), @railway(), wanted)
 
   count = min(wanted, @railway().pieces.size)
-  if count == 0 { return "There's no track to take up." }
+  if count == 0 { return wording.nothing_to_take_up }
 
   @puzzles[@current].railway.take_up(count)
-  "Took up {wording.pieces(count)}.\n\n{@view()}"
+  "{wording.took_up(count)}\n\n{@view()}"
 }
 
 fn Game.shift(edit self, square: Square, shift: Shift) -> Text {
@@ -174,36 +165,17 @@ fn Game.shift(edit self, square: Square, shift: Shift) -> Text {
   claim has_shifted((old self).railway(), @railway(), square, shift)
 
   piece = @puzzles[@current].railway.shift(square, shift) catch reason {
-    return "Can't {shift.name} {square.name()}: {wording.refusal(reason, @railway().valley)}."
+    return wording.cannot_shift(square, shift, reason, @railway().valley)
   }
 
   "{wording.shifted(piece, shift)}\n\n{@progress()}"
 }
 
 fn Game.go_to(edit self, number: Int) -> Text {
-  if not (1 <= number <= @puzzles.size) {
-    return "There's no valley {number}. The last is {@puzzles.size}."
-  }
+  if not (1 <= number <= @puzzles.size) { return wording.no_valley(number, @puzzles.size) }
 
   @current = number - 1
   @opening()
-}
-
-table badge(standing: Standing) -> Str {
-  :unsolved => ""
-  :solved   => " (solved)"
-  :perfect  => " (perfect)"
-}
-
-fn Game.valley_list(self) -> Text {
-  var lines = List<Text>()
-  for at, puzzle in @puzzles {
-    railway = puzzle.railway
-    marker = if at == @current { ">" } else { " " }
-    lines.push("{marker} {at + 1}. {railway.valley.name}{badge(standing(railway))}")
-  }
-
-  lines.join("\n")
 }
 
 fn Game.load(edit self, file: Str) -> Text {
@@ -211,12 +183,11 @@ fn Game.load(edit self, file: Str) -> Text {
   claim self == old self or result.starts_with("Loaded ")
   claim learns_only(old @known_files, @known_files, file, result)
 
-  name = wording.file_name(file)
   {
     entries = valley_file.parse(disk.read(file))
     @current = listing.merge_valleys(edit @puzzles, entries)
     @known_files.note_loaded(file)
-    "Loaded {wording.valleys(entries.size)} from {name}.\n\n{@opening()}"
+    "{wording.loaded(entries.size, file)}\n\n{@opening()}"
   } catch refusal {
     why: Text = match refusal {
       io.Error(error) => wording.file_trouble(:load, error.reason)
@@ -225,7 +196,7 @@ fn Game.load(edit self, file: Str) -> Text {
       FaultyValley(found) => wording.faulty(found)
     }
 
-    "Can't load {name}: {why}."
+    wording.cannot_use(:load, file, why)
   }
 }
 
@@ -234,14 +205,13 @@ fn Game.save(edit self, file: Str) -> Text {
   claim learns_only(old @known_files, @known_files, file, result)
   claim before io.save(_, _, _) { (old @known_files).names.has(file) }
 
-  name = wording.file_name(file)
   text = valley_file.write(@puzzles.map(puzzle => puzzle.entry()))
   outcome = @known_files.save(file, text) catch error {
-    return "Can't save {name}: {wording.file_trouble(:save, error.reason)}."
+    return wording.cannot_use(:save, file, wording.file_trouble(:save, error.reason))
   }
 
   match outcome {
-    :saved => "Saved {wording.valleys(@puzzles.size)} to {name}."
+    :saved => wording.saved(@puzzles.size, file)
     :already_exists => wording.save_warning(file)
   }
 }
@@ -287,7 +257,7 @@ pub fn Game.answer(edit self, line: Str) -> Text? {
     :run => @inspection()
     :hint => wording.hint(surveyor.advise(@railway(), @puzzles[@current].solution))
     :valley(number) => @go_to(number)
-    :valleys => @valley_list()
+    :valleys => wording.valley_list(@puzzles, @current)
     :next => @go_to(@current + 2)
     :load(file) => @load(file)
     :save(file) => @save(file)

@@ -1,12 +1,14 @@
-// What the game says about a valley, its track and the player's mistakes.
+// What the game says about its valleys, their track, files and the player's mistakes.
 import printf
 import system { FsError }
 import ./command { Access, Typo }
 import ./disk
+import ./grid { Square }
 import ./listing { TooManyValleys, max_valleys }
-import ./puzzle { FaultyValley }
-import ./railway { Piece, Railway, Refusal, Shift }
+import ./puzzle { FaultyValley, Puzzle }
+import ./railway { Move, Piece, Railway, Refusal, Shift }
 import ./surveyor { Advice }
+import ./train { Standing, standing }
 import ./valley { Kind, Valley }
 import ./valley_file { Malformed }
 
@@ -61,7 +63,7 @@ pub const help = """
 
 pub fn pieces(count: Int) -> Text { count.with_noun("piece", "pieces") }
 
-pub fn valleys(count: Int) -> Text { count.with_noun("valley", "valleys") }
+fn valleys(count: Int) -> Text { count.with_noun("valley", "valleys") }
 
 pub fn briefing(number: Int, valley: Valley) -> Text {
   summit = "{valley.summit.name()}, at height {valley.summit_height()}"
@@ -75,6 +77,37 @@ pub fn briefing(number: Int, valley: Valley) -> Text {
     The train is an engine and {cars}, each one piece long. To pass above its
     own tail, it needs a loop of at most {pieces(valley.cars)}.
     """
+}
+
+table badge(standing: Standing) -> Str {
+  :unsolved => ""
+  :solved   => " (solved)"
+  :perfect  => " (perfect)"
+}
+
+pub fn valley_list(puzzles: [Puzzle], current: Size) -> Text {
+  var lines = List<Text>()
+  for at, puzzle in puzzles {
+    railway = puzzle.railway
+    marker = if at == current { ">" } else { " " }
+    lines.push("{marker} {at + 1}. {railway.valley.name}{badge(standing(railway))}")
+  }
+
+  lines.join("\n")
+}
+
+pub fn no_valley(number: Int, last: Int) -> Text {
+  "There's no valley {number}. The last is {last}."
+}
+
+// What to do next, after winning the current valley.
+pub fn farewell(puzzles: [Puzzle], current: Size) -> Text {
+  if puzzles.all(puzzle => standing(puzzle.railway) != :unsolved) {
+    return "Every valley has its railway. Well done!"
+  }
+
+  if current + 1 < puzzles.size { return "Type next for the next valley." }
+  "Type valleys to see which are left."
 }
 
 fn stock(railway: Railway) -> Text {
@@ -103,7 +136,7 @@ fn steepness(rise: Int, valley: Valley) -> Text {
   "{direction} by {rise.abs()}, and the limit is {valley.max_grade}"
 }
 
-pub fn refusal(reason: Refusal, valley: Valley) -> Text {
+fn refusal(reason: Refusal, valley: Valley) -> Text {
   match reason {
     :finished => "the line already ends at the summit"
     :outside_valley => "it would be outside the valley"
@@ -116,6 +149,21 @@ pub fn refusal(reason: Refusal, valley: Valley) -> Text {
     :nothing_to_shift => "there's no bridge or tunnel there"
     :next_too_steep(rise) => "the next piece would {steepness(rise, valley)}"
   }
+}
+
+pub fn cannot_lay(move: Move, reason: Refusal, valley: Valley) -> Text {
+  "Can't lay {command.spell(move)}: {refusal(reason, valley)}."
+}
+
+pub fn laid_some(laid: Int, typed: Int) -> Text { "Laid {laid} of {pieces(typed)}." }
+
+pub fn took_up(count: Int) -> Text { "Took up {pieces(count)}." }
+
+pub const nothing_to_take_up = "There's no track to take up."
+pub const nothing_to_run = "There's no track to run on."
+
+pub fn cannot_shift(square: Square, shift: Shift, reason: Refusal, valley: Valley) -> Text {
+  "Can't {shift.name} {square.name()}: {refusal(reason, valley)}."
 }
 
 pub fn shifted(piece: Piece, shift: Shift) -> Text {
@@ -146,10 +194,19 @@ pub fn typo(mistake: Typo) -> Text {
   }
 }
 
-pub fn file_name(file: Str) -> Text { printf.replace_control_chars(file) }
+fn file_name(file: Str) -> Text { printf.replace_control_chars(file) }
+
+pub fn loaded(count: Int, file: Str) -> Text { "Loaded {valleys(count)} from {file_name(file)}." }
+
+pub fn saved(count: Int, file: Str) -> Text { "Saved {valleys(count)} to {file_name(file)}." }
 
 pub fn save_warning(file: Str) -> Text {
   "Can't save {file_name(file)}: it already exists. Save again to replace it."
+}
+
+// `why` is one of the reasons below.
+pub fn cannot_use(access: Access, file: Str, why: Str) -> Text {
+  "Can't {access.name} {file_name(file)}: {why}."
 }
 
 pub table file_trouble(access: Access, reason: FsError) -> Text {

@@ -1,4 +1,3 @@
-import ./grid { Square }
 import ./samples { valley_of }
 import ./valley { Grade, Ground }
 
