@@ -43,7 +43,6 @@ The first four hold for all track, whether it was laid, loaded, raised or lowere
 - The game exits with 0 on `quit` or at the end of its input, won or not, and with 1 if its input can't be read.
 
 ### Loading
-- A file may have 2 MB, which is 2,097,152 bytes.
 - In a file, keywords and the summit's letter ignore case. Names are taken as written, so `Valley 1: Pigtail Knoll` names a new valley.
 - Spaces around a file's line, CR LF and a byte-order mark are ignored. Numbers are plain digits, and a character is a Unicode code point.
 - A station or a summit that's off the ground is a mistake of form on its own line, and so is a repeated name. A file that ends too soon is refused at the line after its last.

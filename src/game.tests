@@ -1,6 +1,6 @@
 import ./atlas
 import ./puzzle { vet }
-import ./samples { built, goat_line, goat_pass, plain, plain_line, valley_of }
+import ./samples { built, goat_line, goat_pass, plain, plain_line, readme, valley_of }
 
 // The answer to the last of the lines, in a game on the plain and on a narrow ledge.
 fn after(lines: [Str]) -> Text {
@@ -171,8 +171,6 @@ test "help names every command" {
 expect after(["help"]).contains("\n  raise SQUARE, lower SQUARE\n")
 expect after(["help"]).contains("\n  load FILE ") and after(["help"]).contains("\n  save FILE ")
 expect after(["help"]).contains("you get a warning first")
-
-const readme: Str = embed "../README.md"
 
 test "the file that help or the README shows is Goat Pass, and can be loaded as it stands" {
   page = each(after(["help"]), Text(readme))

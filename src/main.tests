@@ -2,6 +2,7 @@
 import server/scenarios { run_command }
 import ./plan
 import ./railway { Railway }
+import ./samples { readme }
 import ./wording
 
 pub fn with_game(scene: fn()) { scenarios.run(main, autostart: false, scene) }
@@ -36,5 +37,17 @@ test "the command line takes only --help" with scenarios {
   with_game(() => {
     expect run_command("--help").stdout.contains("usage")
     expect run_command("x").exit_code == 2
+  })
+}
+
+test "the README's example runs as it's shown" with scenarios {
+  (_, some(example)) = readme.cut_text("    echo '") else panic("the README has an example")
+  (typed, some(rest)) = example.cut_text("' | tmp/main\n") else panic("it's piped to the game")
+
+  // The output is the indented text that follows.
+  blocks = rest.cut_text("\n## ").0.split_text("\n\n").filter(block => block.starts_with("    "))
+  shown = blocks.join("\n\n").lines().map(line => line.trim_prefix("    ")).join("\n")
+  with_game(() => {
+    expect run_command("", input: typed).stdout.ends_with("\n\n{shown}\n\n")
   })
 }

@@ -77,3 +77,5 @@ pub const old_quarry = """
   ground 11 13 15 17 20
 
   """
+
+pub const readme: Str = embed "../README.md"
